@@ -1,0 +1,53 @@
+import system { FakeDisk }
+import ./outcomes { Crash }
+
+with Fs, Disk, FileInfo, FileControl = FakeDisk.new()
+
+const segfault = Failure.signal(Crash { number: 11 })
+
+fn case_of(failure: Failure, typed: Str, status: Status = :shrunk) -> Case {
+  typed_keys = keys.typing(typed) else panic("it's printable")
+  Case { failure, status, launch: Launch { program: "/bin/app" }, keys: typed_keys }
+}
+
+test "a case is loaded as it was saved" (case: Case) {
+  _ = save("out", case)
+  expect load_all("out").map(saved => saved.case) == [case]
+}
+
+test "failures of one kind share a folder, and others don't" {
+  assertion = Failure.signal(Crash { number: 6, site: "assertion at ../ui.c:1" })
+  other_assertion = Failure.signal(Crash { number: 6, site: "assertion at ../ui.c:2" })
+  for failure in [segfault, assertion, other_assertion, :stuck] {
+    for typed in ["a", "b"] { _ = save("out", case_of(failure, typed)) }
+  }
+
+  groups = io.list_names("out")
+  expect groups.size == 4
+  for group in groups { expect io.list_names("out/{group}").size == 2 }
+}
+
+test "finding a case again doesn't overwrite its file" {
+  path = save("out", case_of(segfault, "a"))
+  Fs.files[path] = copy "edited by hand".bytes
+  expect save("out", case_of(segfault, "a")) == path
+  expect Fs.files[path] == "edited by hand".bytes
+}
+
+test "a summary has the shortest case of each kind first" {
+  expect summarize([
+    SavedCase { path: "1.json", case: case_of(segfault, "abb") },
+    SavedCase { path: "2.json", case: case_of(:stuck, "xa", :unfinished) },
+    SavedCase { path: "3.json", case: case_of(segfault, "c") },
+  ])
+    == [
+      "SIGSEGV",
+      "  c",
+      "    3.json",
+      "  a b×2",
+      "    1.json",
+      "freeze-stuck",
+      "  x a (shrinking was interrupted)",
+      "    2.json",
+    ]
+}

@@ -1,0 +1,28 @@
+// All that decides how a copy of the program is started and watched. A case keeps one, so that a
+// replay runs as the hunt did.
+import json { Json }
+import ./outcomes { ErrorCode }
+
+// A screen takes 20 bytes for each cell, in each copy that's running.
+pub type Side = Int where 1 <= it <= 1000
+
+// This is up to an hour.
+pub type Milliseconds = Int where 0 <= it <= 3_600_000
+pub type Patience = Milliseconds where it > 0
+
+// `program` is an absolute path, since a copy doesn't start in the user's folder.
+pub data Launch {
+  program: Text,
+  arguments: List<Text> = [],
+  columns: Side = 80,
+  rows: Side = 24,
+  patience_ms: Patience = 2000,
+  pause_ms: Milliseconds = 0,
+  crash_codes: List<ErrorCode> = [],
+}
+
+pub Launch is Json
+
+pub fn Launch.patience(self) -> Duration { Duration.from_ms(@patience_ms) }
+
+pub fn Launch.pause(self) -> Duration { Duration.from_ms(@pause_ms) }
