@@ -1,0 +1,96 @@
+// Reads from /proc what a process and its descendants are doing. That's how a run knows when the
+// program has dealt with a key, with no fixed delay to guess.
+import error
+import io
+import system
+import unix
+
+// - `is_busy`: some thread is running, or a process came or went as it was looked at.
+// - `switches`: how often the threads have left the processor. If two samples agree on this and
+//   neither is busy, all the threads were asleep at once.
+// - `bytes_read`: from any file, and not just the terminal.
+pub data Activity {
+  is_busy: Bool = false,
+  is_suspended: Bool = false,
+  is_reading_terminal: Bool = false,
+  switches: Int = 0,
+  bytes_read: Int = 0,
+}
+
+// Fails on a kernel that was built without the files that `sample` reads.
+pub fn check_available() {
+  pid = Process.pid()
+  if not (io.exists("/proc/{pid}/io") and io.exists("/proc/{pid}/task/{pid}/children")) {
+    fail error.other("this needs Linux's /proc, with its io and children files")
+  }
+}
+
+pub fn sample(pid: Int) -> Activity {
+  var activity = Activity {}, waiting: List<Int> = [pid]
+  while waiting.pop() is some(next) {
+    is_alive = activity.add_process(next, edit waiting) catch e {
+      // Reading about a process that has just gone fails with ESRCH, which has no reason here.
+      if e.reason is not :missing | :other { fail e }
+      activity.is_busy = true
+      continue
+    }
+
+    // The run is about to end.
+    if next == pid and not is_alive { activity.is_busy = true }
+  }
+
+  activity
+}
+
+// Returns false if the process has exited, and is only waiting for its parent.
+fn Activity.add_process(edit self, pid: Int, edit children: List<Int>) -> Bool {
+  var is_alive = false
+  for thread in io.list_names("/proc/{pid}/task") {
+    folder: Path = "/proc/{pid}/task/{thread}"
+    status = io.read("{folder}/status")
+    @switches += number(status, "voluntary_ctxt_switches")
+    @switches += number(status, "nonvoluntary_ctxt_switches")
+    match field(status, "State").first() {
+      'Z' | 'X' => continue
+      'T' => @is_suspended = true
+      'S' => if is_terminal_read(io.read("{folder}/wchan")) { @is_reading_terminal = true }
+      else => @is_busy = true
+    }
+
+    is_alive = true
+    children.extend(io.read_text("{folder}/children").words().filter_map(word => word.to_int()))
+  }
+
+  // A set-id program hides its counts. Its keys then only seem to be read more slowly.
+  counts = io.read("/proc/{pid}/io") catch io.Error { reason: :denied, .. } { return is_alive }
+  @bytes_read += number(counts, "rchar")
+  is_alive
+}
+
+// Returns whether a thread that sleeps in this kernel function may be reading a terminal.
+fn is_terminal_read(function: [u8]) -> Bool { function == "wait_woken" or function == "n_tty_read" }
+
+// Returns the value from a line such as "State:\tS (sleeping)".
+fn field(file: [u8], name: Str) -> [u8] {
+  for line in file.split('\n') {
+    if line.cut(':') is (key, some(value)) and key == name { return value.trim() }
+  }
+
+  panic("Linux always writes this field")
+}
+
+fn number(file: [u8], name: Str) -> Int {
+  field(file, name).to_int() else panic("Linux writes this field as a number")
+}
+
+// Returns the number of the pseudo-terminal that controls a process, as in /dev/pts/7. Returns none
+// if the process has none, as when it has exited.
+pub fn terminal_number(pid: Int) -> Int? {
+  stat = io.read("/proc/{pid}/stat") catch io.Error { reason: :missing | :other, .. } {
+    return none
+  }
+
+  // The fields follow the program's name, which is in parentheses and may have any bytes in it.
+  device = try (try (try stat.cut_last(')').1).words().get(4)).to_int()
+  if device == 0 { none } else { (device & 0xff) | ((device >> 12) & 0xf_ff00) }
+}

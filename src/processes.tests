@@ -1,0 +1,50 @@
+import system { FakeDisk }
+
+with Fs, Disk, FileInfo, FileControl = FakeDisk.new()
+
+fn put(path: Str, text: Str) { Fs.files[path] = copy text.bytes }
+
+// Adds a thread that has been switched out 3 times, to a process that has read 100 bytes.
+fn add_thread(pid: Int, thread: Int, state: Str, children: Str = "", wchan: Str = "do_wait") {
+  folder = "/proc/{pid}/task/{thread}"
+  put(
+    "{folder}/status",
+    "Name:\tapp\nState:\t{state}\nvoluntary_ctxt_switches:\t2\nnonvoluntary_ctxt_switches:\t1\n",
+  )
+  put("{folder}/children", children)
+  put("{folder}/wchan", wchan)
+  put("/proc/{pid}/io", "rchar: 100\nwchar: 7\n")
+}
+
+test "a wrapper script and its program are added up" {
+  add_thread(10, 10, "S (sleeping)", children: "11 ")
+  add_thread(11, 11, "S (sleeping)", wchan: "wait_woken")
+  expect sample(10) == Activity { is_reading_terminal: true, switches: 6, bytes_read: 200 }
+
+  add_thread(11, 12, "R (running)")
+  expect sample(10).is_busy
+}
+
+test "a child that has exited is at rest, but a program that has is about to end" {
+  add_thread(10, 10, "S (sleeping)", children: "11 ")
+  add_thread(11, 11, "Z (zombie)")
+  expect not sample(10).is_busy
+  expect sample(11).is_busy
+}
+
+test "a process that has vanished isn't taken for one at rest" {
+  add_thread(10, 10, "S (sleeping)", children: "11 ")
+  expect sample(10).is_busy and sample(99).is_busy
+}
+
+test "a suspended program is noticed" {
+  add_thread(10, 10, "T (stopped)")
+  expect sample(10).is_suspended
+}
+
+test "a terminal's number is found, whatever the program is called" {
+  put("/proc/10/stat", "10 (a) 1 (b) S 9 10 10 34823 10 4194304")
+  put("/proc/11/stat", "11 (app) S 9 11 11 1083436 11 4194304")
+  put("/proc/12/stat", "12 (app) Z 9 12 12 0 -1 4194304")
+  expect [10, 11, 12, 13].map(pid => terminal_number(pid)) == [7, 300, none, none]
+}
