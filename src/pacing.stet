@@ -1,0 +1,72 @@
+// Decides when the program is ready for its next key, and when it has frozen.
+//
+// Readiness goes by hints from /proc. If they're wrong, a key is only sent early or late. A freeze
+// goes by what's really left in the terminal's input.
+import ./outcomes { Failure }
+
+// How long a program that never rests is given for each key, and how long a key may take to arrive.
+pub const glance = 20ms
+
+// How long a program in line mode has to be quiet, if it isn't seen to read its terminal.
+const prompt_delay = 500ms
+
+// What's being waited for.
+// - `start`: the program to set up its terminal.
+// - `key`: a key to be read and dealt with.
+// - `line_edit`: a key that the terminal keeps for itself, until there's a whole line.
+pub type Awaited = start | key | line_edit
+
+// Whether the program sleeps between keys. One that doesn't, such as a game, isn't frozen just
+// because it's busy.
+pub type Habit = unknown | rests | never_rests
+
+// One look at the program. `quiet_for` counts from its last output, or from the start of the wait
+// if that's later. `has_read_enough` means as many bytes as it was sent.
+pub data Look {
+  waited: Duration = 0s,
+  quiet_for: Duration = 0s,
+  has_printed: Bool = true,
+  is_line_mode: Bool = false,
+  is_at_rest: Bool = true,
+  is_reading_terminal: Bool = false,
+  has_read_enough: Bool = true,
+}
+
+pub fn is_ready(awaited: Awaited, habit: Habit, look: Look) -> Bool {
+  // A program that's waiting for more has had the key, even if it threw part of it away unread.
+  has_key = look.has_read_enough or (look.is_reading_terminal and look.waited >= glance)
+  is_done = look.is_at_rest or (habit is :never_rests and look.waited >= glance)
+
+  // In line mode, a sleeping program may be yet to set up its screen, or be on its way out.
+  is_listening = not look.is_line_mode
+    or awaited is :line_edit
+    or look.is_reading_terminal
+    or (look.has_printed and look.quiet_for >= prompt_delay)
+
+  has_key and is_done and is_listening
+}
+
+// What was seen over a wait that used up all of the patience.
+// - `sent`: the bytes that the program had to read, and `unread`: those still in its input.
+// - `was_busy`: it was running at most of the looks.
+// - `is_drawing`: it printed something in the second half of the wait.
+pub data Overdue { sent: Size, unread: Size, was_busy: Bool, is_drawing: Bool }
+
+// Returns none if the program is slow, or busy by nature, but hasn't frozen.
+pub fn freeze(habit: Habit, overdue: Overdue) -> Failure? {
+  claim result is none | :spinning | :stuck
+
+  // A program that takes its keys is never frozen while it's idle or drawing.
+  claim if overdue.unread == 0 and (overdue.is_drawing or not overdue.was_busy) { result is none }
+
+  // One that leaves a whole key unread always is.
+  claim if overdue.unread >= overdue.sent > 0 { result is not none }
+
+  if overdue.unread > 0 {
+    // It's working through a long paste.
+    if overdue.unread < overdue.sent { return none }
+    return if overdue.was_busy { :spinning } else { :stuck }
+  }
+
+  if habit is :rests and overdue.was_busy and not overdue.is_drawing { :spinning } else { none }
+}
