@@ -10,7 +10,7 @@ pub type Side = Int where 1 <= it <= 1000
 pub type Milliseconds = Int where 0 <= it <= 3_600_000
 pub type Patience = Milliseconds where it > 0
 
-// `program` is an absolute path, since a copy doesn't start in the user's folder.
+// `program` is a name in PATH or an absolute path, since a copy doesn't start in the user's folder.
 pub data Launch {
   program: Text,
   arguments: List<Text> = [],

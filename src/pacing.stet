@@ -32,9 +32,13 @@ pub data Look {
   has_read_enough: Bool = true,
 }
 
+// Returns whether it's worth looking in the terminal's input, since the program seems to be asking
+// for more, and may have thrown part of its key away unread.
+pub fn may_have_dropped_key(look: Look) -> Bool {
+  not look.has_read_enough and look.is_reading_terminal and look.quiet_for >= glance
+}
+
 pub fn is_ready(awaited: Awaited, habit: Habit, look: Look) -> Bool {
-  // A program that's waiting for more has had the key, even if it threw part of it away unread.
-  has_key = look.has_read_enough or (look.is_reading_terminal and look.waited >= glance)
   is_done = look.is_at_rest or (habit is :never_rests and look.waited >= glance)
 
   // In line mode, a sleeping program may be yet to set up its screen, or be on its way out.
@@ -43,7 +47,7 @@ pub fn is_ready(awaited: Awaited, habit: Habit, look: Look) -> Bool {
     or look.is_reading_terminal
     or (look.has_printed and look.quiet_for >= prompt_delay)
 
-  has_key and is_done and is_listening
+  look.has_read_enough and is_done and is_listening
 }
 
 // What was seen over a wait that used up all of the patience.

@@ -4,10 +4,13 @@ test "the next key waits until this one is read and the program is asleep" {
   expect not is_ready(:key, :rests, Look { waited: 1s, is_at_rest: false })
 }
 
-test "a program that threw a key away is ready once it asks for another" {
+test "a program that asks for another key may have thrown this one away" {
   asking = Look { has_read_enough: false, is_reading_terminal: true }
-  expect not is_ready(:key, :rests, asking)
-  expect is_ready(:key, :rests, Look { ..asking, waited: glance })
+  expect not may_have_dropped_key(asking)
+  expect may_have_dropped_key(Look { ..asking, quiet_for: glance })
+
+  // A thread that waits on a socket looks the same, so that alone doesn't make it ready.
+  expect not is_ready(:key, :rests, Look { ..asking, waited: 1s, quiet_for: 1s })
 }
 
 test "a program that never rests only has to read the key" {

@@ -1,0 +1,204 @@
+// Runs one sequence of keys on a fresh copy of the program.
+import exec
+import io
+import tasks
+import ./keys { Key }
+import ./launch { Launch }
+import ./outcomes { Outcome }
+import ./pacing { Awaited, Habit, Look, Overdue }
+import ./processes
+import ./reports
+import ./terminal { Terminal }
+
+// A program waits a moment after Esc, to see whether it begins a longer key.
+const escape_pause = 60ms
+
+// The kernel passes input on in the background, so the effect of a key that needn't be read, such
+// as Ctrl-C, may take a moment to show.
+const delivery_pause = 2ms
+
+// A program has this many times the patience to set up its terminal.
+const start_factor = 5
+
+// `keys_sent` is fewer than were given if the run ended early.
+pub data Run { outcome: Outcome, keys_sent: Size, last_screen: Text }
+
+type Session {
+  launch: read Launch,
+  scratch_name: Text,
+  terminal: Terminal,
+  habit: Habit = :unknown,
+  bytes_read: Int = 0,
+}
+
+// - `sent`: the bytes that were sent, and `to_read`: how many of them the program should get.
+// - `pause`: the least time to wait, which the patience is added to.
+data Wait { awaited: Awaited, sent: Size = 0, to_read: Size = 0, pause: Duration }
+
+pub fn run(launch: Launch, sequence: [Key]) -> Run {
+  io.with_temp_folder(scratch => {
+    terminal = Terminal.start(launch, scratch)
+    var session = Session { launch, scratch_name: "{scratch}", terminal }
+    (outcome, keys_sent) = session.play(sequence)
+    session.terminal.kill()
+    Run { outcome, keys_sent, last_screen: session.terminal.screen.frame(0).text() }
+  }) catch e {
+    if not tasks.is_canceled() { fail e }
+    Run { outcome: :interrupted, keys_sent: 0, last_screen: "" }
+  }
+}
+
+// Returns how the run ended, and after how many keys.
+fn Session.play(edit self, sequence: [Key]) -> (Outcome, Size) {
+  if @settle(Wait { awaited: :start, pause: @launch.pause() }) is some(end) { return (end, 0) }
+  for index, key in sequence {
+    if @press(key) is some(end) { return (end, index + 1) }
+  }
+
+  (@check_all_read() else :survived, sequence.size)
+}
+
+// Returns none if the program is ready for another key.
+fn Session.press(edit self, key: Key) -> Outcome? {
+  modes = @terminal.modes()
+
+  // The terminal would hold back all output, which looks like a freeze but isn't the program's.
+  if key is :ctrl('s') and modes.has(:ixon) { return none }
+
+  bytes = key.encode(@terminal.screen)
+  to_read = bytes_passed_on(bytes, modes)
+  var pause = @launch.pause()
+  if to_read == 0 { pause = max(pause, delivery_pause) }
+  if key is :special(:escape) { pause = max(pause, escape_pause) }
+  awaited: Awaited = if modes.has(:icanon) and to_read == 0 { :line_edit } else { :key }
+  @terminal.send(bytes)
+  @settle(Wait { awaited, sent: bytes.size, to_read, pause })
+}
+
+// Returns how many of a key's bytes the program can be expected to read.
+fn bytes_passed_on(bytes: [u8], modes: exec.TerminalModes) -> Size {
+  if modes.has(:icanon) {
+    return if bytes.has('\r') or bytes.has('\n') { 1 } else { 0 }
+  }
+
+  [byte] = bytes else return bytes.size
+  signals = [modes.character(:intr), modes.character(:quit), modes.character(:susp)]
+  is_signal = modes.has(:isig) and signals.has(byte)
+  is_flow_control = modes.has(:ixon) and byte == modes.character(:start)
+  if is_signal or is_flow_control { 0 } else { 1 }
+}
+
+// A frozen program that keeps reading some file seems to take each key, so at the end, look.
+fn Session.check_all_read(edit self) -> Outcome? {
+  unread = @terminal.count_unread()
+  if unread == 0 { none } else { @settle(waiting_out(unread)) }
+}
+
+// Returns a wait that no count from /proc can end, so that it lasts for all of the patience.
+fn waiting_out(unread: Size) -> Wait {
+  Wait { awaited: :key, sent: unread, to_read: Size.largest(), pause: 0s }
+}
+
+// Watches the program until it's ready for a key, and then returns none, or until the run is over.
+fn Session.settle(edit self, first: Wait) -> Outcome? {
+  var wait = first
+  loop {
+    overdue = match @watch(wait) {
+      :ready => return none
+      :ended(outcome) => return outcome
+      :overdue(overdue) => overdue
+    }
+
+    if pacing.freeze(@habit, overdue) is some(failure) { return :failed(failure) }
+    if overdue.unread == 0 {
+      if overdue.was_busy { @habit = :never_rests }
+      return none
+    }
+
+    wait = Wait { awaited: :key, sent: overdue.unread, to_read: overdue.unread, pause: 0s }
+  }
+}
+
+type Watched = ready | ended(Outcome) | overdue(Overdue)
+
+fn Session.watch(edit self, wait: Wait) -> Watched {
+  started = Clock.monotonic()
+  var read_goal = @bytes_read + wait.to_read, replies = @terminal.reply_bytes
+  var printed = @terminal.bytes_printed, last_output = started
+  var looks = 0, busy_looks = 0, nap = 100us, has_checked_input = false
+  loop {
+    @terminal.wait_for_output(nap)
+    nap = min(nap * 2, 5ms)
+    if tasks.is_canceled() { return :ended(:interrupted) }
+    if @verdict() is some(outcome) { return :ended(outcome) }
+
+    (activity, is_at_rest) = @sample()
+    if activity.is_suspended { @terminal.resume() }
+    now = Clock.monotonic()
+    has_new_output = @terminal.bytes_printed > printed
+    if has_new_output { last_output = now }
+    printed = @terminal.bytes_printed
+
+    // A program that floods its terminal is mostly asleep, waiting for room to write.
+    looks += 1
+    if activity.is_busy or has_new_output { busy_looks += 1 }
+
+    // The answers to its queries are input too.
+    is_line_mode = @terminal.modes().has(:icanon)
+    if not is_line_mode { read_goal += @terminal.reply_bytes - replies }
+    replies = @terminal.reply_bytes
+    look = Look {
+      waited: now - started,
+      quiet_for: now - last_output,
+      has_printed: printed > 0,
+      is_line_mode,
+      is_at_rest,
+      is_reading_terminal: activity.is_reading_terminal,
+      has_read_enough: activity.bytes_read >= read_goal,
+    }
+
+    if pacing.may_have_dropped_key(look) and not has_checked_input {
+      has_checked_input = true
+      if @terminal.count_unread() == 0 { read_goal = 0 }
+    }
+
+    if look.waited >= wait.pause and pacing.is_ready(wait.awaited, @habit, look) {
+      if look.is_at_rest { @habit = :rests }
+      return :ready
+    }
+
+    patience = @launch.patience()
+      * if wait.awaited is :start and is_line_mode { start_factor } else { 1 }
+    if look.waited >= wait.pause + patience {
+      return :overdue(Overdue {
+        sent: wait.sent,
+        unread: @terminal.count_unread(),
+        was_busy: busy_looks * 2 > looks,
+        is_drawing: look.quiet_for < patience / 2,
+      })
+    }
+  }
+}
+
+// Returns what the program is doing, and whether it's at rest: all of its threads are asleep, and
+// all that they printed has been shown.
+fn Session.sample(edit self) -> (processes.Activity, Bool) {
+  @terminal.exchange()
+  activity = processes.sample(@terminal.pid)
+  @bytes_read = activity.bytes_read
+  if activity.is_busy or activity.is_suspended { return (activity, false) }
+
+  // One thread may have woken another as they were looked at, so look again.
+  printed = @terminal.bytes_printed
+  @terminal.exchange()
+  (activity, @terminal.bytes_printed == printed and processes.sample(@terminal.pid) == activity)
+}
+
+// Returns none while the program is running.
+fn Session.verdict(edit self) -> Outcome? {
+  ending = try @terminal.ending()
+
+  // Each copy has its own folder, which mustn't make its failure one of a kind.
+  site = reports.find_site(@terminal.recent_output).map(site => site.replace(@scratch_name, "."))
+  outcomes.judge(ending, site, @launch.crash_codes)
+}

@@ -1,0 +1,24 @@
+# Helpers for the scripts beside this file, which start in an empty folder.
+tests=$(dirname "$0")
+
+# Scratch folders go here, so that a script can see what's left of them.
+mkdir scratch
+export TMPDIR="$PWD/scratch"
+
+fail() {
+  echo "$*"
+  exit 1
+}
+
+# Runs a command, keeps what it prints in the file out, and checks its exit code.
+expect_exit() {
+  expected_code=$1
+  shift
+  code=0
+  "$@" > out 2>&1 || code=$?
+  [ "$code" = "$expected_code" ] || fail "$*: exited with $code, not $expected_code: $(cat out)"
+}
+
+expect_line() { grep -qxF -- "$1" out || fail "expected the line '$1' in: $(cat out)"; }
+expect_text() { grep -qF -- "$1" out || fail "expected '$1' in: $(cat out)"; }
+expect_tidy() { [ -z "$(ls -A scratch)" ] || fail "scratch folders were left: $(ls -A scratch)"; }
