@@ -4,6 +4,7 @@ import io
 import tasks
 import ./keys { Key }
 import ./launch { Launch }
+import ./layout { Shape }
 import ./outcomes { Outcome }
 import ./pacing { Awaited, Habit, Look, Overdue }
 import ./processes
@@ -20,8 +21,14 @@ const delivery_pause = 2ms
 // A program has this many times the patience to set up its terminal.
 const start_factor = 5
 
-// `keys_sent` is fewer than were given if the run ended early.
-pub data Run { outcome: Outcome, keys_sent: Size, last_screen: Text }
+// - `keys_sent`: fewer than were given, if the run ended early.
+// - `sightings`: each shape that was on the screen, and after how many keys it first was.
+pub data Run {
+  outcome: Outcome,
+  keys_sent: Size = 0,
+  sightings: Map<Shape, Size> = Map(),
+  last_screen: Text = "",
+}
 
 type Session {
   launch: read Launch,
@@ -29,6 +36,7 @@ type Session {
   terminal: Terminal,
   habit: Habit = :unknown,
   bytes_read: Int = 0,
+  sightings: Map<Shape, Size> = Map(),
 }
 
 // - `sent`: the bytes that were sent, and `to_read`: how many of them the program should get.
@@ -41,21 +49,31 @@ pub fn run(launch: Launch, sequence: [Key]) -> Run {
     var session = Session { launch, scratch_name: "{scratch}", terminal }
     (outcome, keys_sent) = session.play(sequence)
     session.terminal.kill()
-    Run { outcome, keys_sent, last_screen: session.terminal.screen.frame(0).text() }
+    last_screen = session.terminal.screen.frame(0).text()
+    Run { outcome, keys_sent, sightings: take session.sightings, last_screen }
   }) catch e {
     if not tasks.is_canceled() { fail e }
-    Run { outcome: :interrupted, keys_sent: 0, last_screen: "" }
+    Run { outcome: :interrupted }
   }
 }
 
 // Returns how the run ended, and after how many keys.
 fn Session.play(edit self, sequence: [Key]) -> (Outcome, Size) {
   if @settle(Wait { awaited: :start, pause: @launch.pause() }) is some(end) { return (end, 0) }
+  @note_layout(0)
   for index, key in sequence {
+    printed = @terminal.bytes_printed
     if @press(key) is some(end) { return (end, index + 1) }
+    if @terminal.bytes_printed > printed { @note_layout(index + 1) }
   }
 
   (@check_all_read() else :survived, sequence.size)
+}
+
+fn Session.note_layout(edit self, keys_sent: Size) {
+  for shape in layout.shapes(@terminal.screen.frame(0)) {
+    _ = @sightings.get_or_insert(shape, keys_sent)
+  }
 }
 
 // Returns none if the program is ready for another key.
