@@ -6,7 +6,7 @@ import ./layout { Shape }
 
 // `visits` counts the runs that saw the shape or set out for it. The second keeps a shape that
 // can't be reached again from being favored forever.
-data Route { keys: Frozen<List<Key>>, visits: Int }
+data Route { keys: Frozen<List<Key>>, visits: Int, is_dead_end: Bool = false }
 
 pub type Corpus { routes: Map<Shape, Route> = Map() }
 
@@ -25,10 +25,21 @@ pub fn Corpus.record(edit self, sequence: [Key], sightings: Map<Shape, Size>) {
   }
 }
 
+// Stops setting out for the shapes that are reached by exactly these keys.
+pub fn Corpus.retire(edit self, sequence: [Key]) {
+  for _, edit route in @routes {
+    if route.keys[..] == sequence { route.is_dead_end = true }
+  }
+}
+
+fn Route.weight(self) -> F64 {
+  if @is_dead_end { 0.0 } else { 1.0 / F64(@visits).powi(2) }
+}
+
 // Returns sequences to try next, mostly from the routes to shapes that have seldom been visited.
 pub fn Corpus.propose(edit self, edit rng: Rng, recipe: Recipe, count: Size) -> List<List<Key>> {
   shapes = @routes.keys()
-  weights = @routes.map((_, route) => 1.0 / F64(route.visits).powi(2))
+  weights = @routes.map((_, route) => route.weight())
   var proposed = List<List<Key>>()
   for _ in 0..count {
     parent = @follow(rng.weighted(weights).map(at => shapes[at]))
@@ -44,7 +55,7 @@ fn Corpus.follow(edit self, shape: Shape?) -> List<Key> {
   @route_to(shape)
 }
 
-// There's no shape to choose before the first run.
+// With no shape to choose, a sequence starts from scratch.
 fn Corpus.route_to(self, shape: Shape?) -> List<Key> {
   if shape is some(chosen) { @routes[chosen].keys } else { [] }
 }

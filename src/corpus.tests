@@ -27,3 +27,12 @@ test "an empty corpus proposes keys from scratch" {
   proposed = corpus.propose(edit rng, recipe, 5)
   expect proposed.size == 5 and proposed.all(sequence => not sequence.is_empty())
 }
+
+test "a dead end isn't tried again" {
+  var corpus = Corpus.new(), rng = random.new(1)
+  for _ in 0..50 { corpus.record(typed("old"), seen(1, 3)) }
+  corpus.record(typed("new"), seen(2, 3))
+  corpus.retire(typed("new"))
+  proposed = corpus.propose(edit rng, recipe, 100)
+  expect proposed.all(sequence => sequence.first_items(3) != typed("new"))
+}

@@ -1,9 +1,9 @@
 // crashkeys finds the shortest keys that crash or freeze a terminal program. README.md says how.
 import cli
 import io
-import printf
 import ./cases
 import ./keys
+import ./output { print, print_screen }
 import ./processes
 import ./session
 
@@ -16,13 +16,6 @@ Command is cli.Cli
 
 const failure_code: u8 = 1
 const trouble_code: u8 = 2
-
-// A line may hold a part of a case's file or of a program's output, so it's made safe to show.
-fn print(line: Str) { Console.print(printf.replace_control_chars(line)) }
-
-fn print_screen(screen: Str) {
-  for line in screen.trim_end().lines() { print("| {line}".trim_end()) }
-}
 
 fn replay(file: cli.File) -> u8 {
   case = cases.load(file.path())
