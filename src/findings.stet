@@ -43,14 +43,12 @@ pub fn Findings.note_shrunk(edit self, failure: Failure, original: [Key], shrunk
     :unrepeatable => not had_case
     :shrunk => {
       is_new = group.known.all(known => known.keys != shrunk.keys)
-      has_wildcards = plain_count(shrunk.keys) > plain_count(original)
+      has_wildcards = not Known { keys: shrunk.keys, has_wildcards: false }.explains(original)
       group.known.push_unique(Known { keys: shrunk.keys, has_wildcards })
       is_new
     }
   }
 }
-
-fn plain_count(sequence: [Key]) -> Size { sequence.count(key => key == :char(edits.plainest)) }
 
 // Returns whether a hit has this case's keys in order, and ends with its last one.
 fn Known.explains(self, sequence: [Key]) -> Bool {

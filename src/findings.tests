@@ -17,7 +17,7 @@ test "a plain key stands for any other only if shrinking put it there" {
   var findings = Findings.new()
   expect findings.note_shrunk(:stuck, typed("-xa"), shrunk_to("xa"))
   expect findings.note_hit(:stuck, typed("xb"))
-  expect not findings.note_shrunk(:stuck, typed("xb"), shrunk_to("xa"))
+  expect not findings.note_shrunk(:stuck, typed("axb"), shrunk_to("xa"))
   expect not findings.note_hit(:stuck, typed("xc"))
 }
 
