@@ -1,21 +1,106 @@
 // crashkeys finds the shortest keys that crash or freeze a terminal program. README.md says how.
 import cli
 import io
+import sockets
+import unix
 import ./cases
+import ./generate { Recipe }
+import ./hunt { Plan }
 import ./keys
+import ./launch { Launch, Side }
+import ./outcomes { ErrorCode }
 import ./output { print, print_screen }
 import ./processes
 import ./session
+import ./shrink { Jobs, Repeats, Trials }
 
 // Finds the shortest keys that crash or freeze a terminal program.
 type Command =
+  // explore a program, and save what fails
+  | hunt(program: cli.Setting, arguments: cli.Rest, HuntOptions)
   | replay(case: cli.File)   // send a case's keys to a fresh copy, and show how it ends
   | list(folder: cli.File?)  // list the saved cases by kind of failure
 
+data HuntOptions {
+  out: cli.File?,  // where to save cases (default: crashes)
+  seed: Int?,  // what decides the keys (default: a new one)
+  runs: Positive?,  // how many sequences to try (default: 1000, or no limit with --time)
+  time: Duration?,  // stop exploring after this long
+  max_keys: Positive = 100,  // the most keys in a sequence
+  words: List<Word>,  // something to type now and then, such as a command
+  jobs: Jobs?,  // how many copies run at once (default: two for each processor)
+  repeats: Repeats = 3,  // how many runs of a shorter sequence have to fail alike
+  patience: Patience = 2s,  // how long a key may go unanswered before that's a freeze
+  pause: Pause = 0s,  // the least time between keys
+  crash_codes: List<ErrorCode>,  // an exit code that means a crash
+  columns: Side = 80,  // the terminal's width
+  rows: Side = 24,  // the terminal's height
+}
+
+type Positive = Int where 1 <= it <= 1_000_000_000
+type Word = Text where keys.typing(it) is not none, "can't have a control character"
+type Patience = Duration where 1ms <= it <= 1h, "has to be from 1ms to 1h"
+type Pause = Duration where 0s <= it <= 1h, "has to be from 0s to 1h"
+
 Command is cli.Cli
 
+HuntOptions is cli.Cli {
+  out as "-o --out FOLDER"
+  words as "--word TEXT"
+  jobs as "-j --jobs"
+  crash_codes as "--crash-code N"
+}
+
+const default_runs = 1000
 const failure_code: u8 = 1
 const trouble_code: u8 = 2
+
+// A copy starts in its scratch folder, so a path has to be made absolute. Links aren't resolved,
+// since some programs go by the name that they were started by.
+fn locate(program: Str) -> Text {
+  if program.starts_with("/") or not program.has('/') { return program }
+  "{io.real_path(".")}/{program.trim_prefix("./")}"
+}
+
+fn plan_for(program: Str, arguments: [Text], options: HuntOptions) -> Plan {
+  launch = Launch {
+    program: locate(program),
+    arguments,
+    columns: options.columns,
+    rows: options.rows,
+    patience_ms: options.patience.ms(),
+    pause_ms: options.pause.ms(),
+    crash_codes: options.crash_codes,
+  }
+
+  words = options.words.map(word => keys.typing(word) else panic("a Word can be typed"))
+  jobs = options.jobs else min(2 * Process.cpu_count(), 64)
+  Plan {
+    launch,
+    folder: options.out?.path() else "crashes",
+    seed: options.seed else Random.below(1_000_000),
+    recipe: Recipe { words, max_keys: options.max_keys },
+    trials: Trials { repeats: options.repeats, jobs },
+    max_runs: options.runs else if options.time is none { default_runs } else { Size.largest() },
+    max_time: options.time else forever,
+  }
+}
+
+fn run_hunt(plan: Plan) -> u8 {
+  processes.check_available()
+
+  // It's better to learn now than after the first crash that nothing can be saved.
+  io.make_folders(plan.folder)
+  print("Seed {plan.seed}")
+  report = hunt.hunt(plan, sequence => session.run(plan.launch, sequence))
+  print("")
+  runs = report.runs.with_noun("run", "runs")
+  print(
+    "{runs} saw {report.shapes.with_noun("layout shape", "layout shapes")}, and {report.hits} failed."
+  )
+  for line in cases.summarize(report.saved) { print(line) }
+  if report.hits > 0 { failure_code } else { 0 }
+}
 
 fn replay(file: cli.File) -> u8 {
   case = cases.load(file.path())
@@ -36,6 +121,8 @@ fn list(folder: cli.File?) -> u8 {
 
 fn run(command: Command) -> u8 {
   match command {
+    :hunt(program, arguments, options) =>
+      run_hunt(plan_for(program.text(), arguments.texts(), options))
     :replay(case) => replay(case)
     :list(folder) => list(folder)
   }
@@ -43,5 +130,12 @@ fn run(command: Command) -> u8 {
 
 fn main() -> u8 {
   command = cli.read<Command>("crashkeys") catch e { return cli.report(e) }
-  run(command) catch e { io.report(trouble_code, "crashkeys: {e}") }
+
+  // A signal cancels the runs, which then remove their scratch folders and save what was found.
+  (exit_code, received) = sockets.until_signal([:int, :term, :hup], 10s, () => {
+    run(command) catch e { io.report(trouble_code, "crashkeys: {e}") }
+  })
+
+  if received is some(signal) { Signals.exit_with_signal(signal) }
+  exit_code
 }

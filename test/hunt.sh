@@ -1,0 +1,32 @@
+#!/bin/sh
+# Hunts in real programs, from the first key to the saved case.
+set -eu
+. "$(dirname "$0")/common.sh"
+cc -o todo "$tests/../demo/todo.c"
+
+# The demo's three bugs are found, shrunk and grouped, and each case replays.
+expect_exit 1 "$PROGRAM" hunt --seed 1 --runs 1500 --patience 500ms ./todo
+expect_exit 0 "$PROGRAM" list
+expect_line '  Down×2 d Enter'
+expect_line '  Tab Down×2 Enter a'
+expect_line '  a×41'
+[ "$(ls crashes | wc -l)" = 3 ] || fail "expected three groups in: $(cat out)"
+for case in crashes/*/*.json; do
+  expect_exit 1 "$PROGRAM" replay "$case"
+  if grep -q '^The case had' out; then fail "$case failed in another way: $(cat out)"; fi
+done
+
+# A program that only ever quits has no failures, whatever its exit code.
+expect_exit 0 "$PROGRAM" hunt --seed 1 --runs 100 -o none sh -c 'read line; exit 1'
+expect_text ', and 0 failed.'
+[ -z "$(ls none)" ] || fail 'a quit was saved as a case'
+
+# Each copy starts in an empty folder of its own, which is also its home.
+fresh='[ -z "$(ls -A)" ] && [ "$HOME" -ef . ] || kill -6 $$; touch mark; read line'
+expect_exit 0 "$PROGRAM" hunt --seed 1 --runs 50 -o none sh -c "$fresh"
+
+expect_exit 2 "$PROGRAM" hunt sh -c 'echo usage: app FILE; exit 2'
+expect_line '| usage: app FILE'
+expect_text 'quit before it was sent any key'
+expect_exit 2 "$PROGRAM" hunt --repeats 1 ./todo
+expect_tidy

@@ -1,0 +1,24 @@
+#!/bin/sh
+# A hunt that's stopped as it shrinks saves what it has, and leaves nothing behind.
+set -eu
+. "$(dirname "$0")/common.sh"
+ln -s "$(command -v sleep)" nap
+
+"$PROGRAM" hunt --seed 1 sh -c "stty raw; head -c 5; exec $PWD/nap 60" > out 2>&1 &
+hunt=$!
+tries=0
+until grep -q '^Run .*freeze-stuck' out; do
+  tries=$((tries + 1))
+  [ $tries -lt 600 ] || { kill $hunt; fail "no freeze was found: $(cat out)"; }
+  sleep 0.1
+done
+
+kill -TERM $hunt
+code=0
+wait $hunt 2> /dev/null || code=$?
+[ $code = 143 ] || fail "it exited with $code: $(cat out)"
+
+expect_exit 0 "$PROGRAM" list
+expect_text '(shrinking was interrupted)'
+expect_tidy
+if pgrep -f "^$PWD/nap" > /dev/null; then fail 'a process was left running'; fi
