@@ -26,3 +26,8 @@ test "typing a long line makes only a few shapes" {
   for size in 0..40 { seen.extend(shapes_after("x".repeat(size))) }
   expect seen.size <= 20
 }
+
+test "a new mix of familiar blocks is familiar" {
+  known = shapes_after("one\r\ntwo") + shapes_after("          six\r\ntwo")
+  expect Set.of(known).has_all(Set.of(shapes_after("one       six\r\ntwo")))
+}
