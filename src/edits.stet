@@ -16,6 +16,7 @@ pub type Edit =
   | remove(from: Size, to: Size)
   | make_plain(at: Size)
   | type_paste(at: Size)
+  | join_paste(at: Size)
   | cut_paste(at: Size, from: Size, to: Size)
   | make_paste_plain(at: Size, from: Size, to: Size)
 
@@ -27,6 +28,7 @@ pub fn all_for(sequence: [Key]) -> List<Edit> {
     :paste(text) = key else continue
     size = text.char_count()
     if size <= max_typed_paste { edits.push(:type_paste(at)) }
+    edits.push(:join_paste(at))
 
     // A long paste is cut in at most some 64 places at each width, or there'd be a run for each
     // of its characters.
@@ -69,6 +71,7 @@ pub fn apply(sequence: [Key], change: Edit) -> List<Key>? {
     :remove(from, to) => sequence[..from] + sequence[to..]
     :make_plain(at) => replaced(sequence, at, [:char(plainest)])
     :type_paste(at) => replaced(sequence, at, try keys.typing(try pasted_text(sequence[at])))
+    :join_paste(at) => with_text_joined(sequence, at)
     :cut_paste(at, from, to) => with_paste_changed(sequence, at, from, to, "")
     :make_paste_plain(at, from, to) =>
       with_paste_changed(sequence, at, from, to, "{plainest}".repeat(to - from))
@@ -81,6 +84,18 @@ fn replaced(sequence: [Key], at: Size, replacement: [Key]) -> List<Key> {
 
 fn pasted_text(key: Key) -> Text? {
   if key is :paste(text) { text } else { none }
+}
+
+// Makes one paste of the key at `at` and all the typing and pastes on either side of it.
+fn with_text_joined(sequence: [Key], at: Size) -> List<Key>? {
+  var from = at, to = at + 1, joined = ""
+  while from > 0 and sequence[from - 1] is :char(_) | :paste(_) { from -= 1 }
+  while to < sequence.size and sequence[to] is :char(_) | :paste(_) { to += 1 }
+  for key in sequence[from..to] {
+    if key is :char(c) { joined.push_char(c) } else { joined.add(try pasted_text(key)) }
+  }
+
+  sequence[..from] + [:paste(try Pasted.of(joined))] + sequence[to..]
 }
 
 fn with_paste_changed(sequence: [Key], at: Size, from: Size, to: Size, middle: Str) -> List<Key>? {

@@ -31,6 +31,9 @@ table Change | weight: F64 {
 const letters = "abcdefghijklmnopqrstuvwxyz"
 const symbols = `ABCDEFGHIJKLMNOPQRSTUVWXYZ0123456789     !"#$%&'()*+,-./:;<=>?@[\]^_{|}~` + "`"
 
+// With Ctrl, i, j and m are only other names for Tab and Enter.
+const ctrl_letters = "abcdefghklnopqrstuvwxyz"
+
 // These take several bytes, two cells or no cells.
 const awkward_chars = "éßİ€語😀\u{301}\u{200d}"
 
@@ -82,7 +85,7 @@ fn burst(edit rng: Rng, recipe: Recipe) -> List<Key> {
     :arrows => List.filled(rng.between(1, 4), Key.special(pick(edit rng, arrows)))
     :common_special => [:special(pick(edit rng, common_specials))]
     :any_special => [:special(pick(edit rng, Special.all))]
-    :ctrl => [:ctrl(letter(edit rng))]
+    :ctrl => [:ctrl(pick(edit rng, ctrl_letters.char_list()))]
     :alt => [:alt(letter(edit rng))]
     :paste => [:paste(paste(edit rng))]
     :held_key => List.filled(rng.between(5, 80), held_key(edit rng))

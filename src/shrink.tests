@@ -49,6 +49,11 @@ test "typing and pastes are simplified" {
     == `Paste("a"×1001)`
 }
 
+test "text that only matters for its length ends up as one paste" {
+  original = typed("hello") + [:paste("0123456789"), :special(:up), :paste("0123456789")]
+  expect shrunk(original, sequence => text_of(sequence).size >= 23) == `Paste("a"×23)`
+}
+
 test "a shorter sequence that fails in another way isn't accepted" {
   result = shrink(typed("xyz"), segfault, trials, sequence => {
     if sequence.has(:char('y')) { :failed(segfault) } else { :failed(:stuck) }
