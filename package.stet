@@ -2,7 +2,8 @@ stet 55 sha384:26ddffcae810c9e652173bd82c143449b901fbec22662ef3d37be99e9c436ea6b
 
 // All that this program may access. If its code needs more, stet check says what to add.
 limits src/main.stet
-  may read args, ., /proc
+  may read anything
   may edit $--out, crashes, $TMPDIR, /tmp, /dev/pts
   may run anything
+  only src/fixture, src/terminal may use system.any_path
   only src/terminal may use programs, exec.any_program

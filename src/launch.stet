@@ -11,9 +11,11 @@ pub type Milliseconds = Int where 0 <= it <= 3_600_000
 pub type Patience = Milliseconds where it > 0
 
 // `program` is a name in PATH or an absolute path, since a copy doesn't start in the user's folder.
+// `files` is the absolute path of a folder whose contents each copy starts with.
 pub data Launch {
   program: Text,
   arguments: List<Text> = [],
+  files: Text? = none,
   columns: Side = 80,
   rows: Side = 24,
   patience_ms: Patience = 2000,

@@ -4,6 +4,7 @@ import io
 import sockets
 import unix
 import ./cases
+import ./fixture { Fixture }
 import ./generate { Recipe }
 import ./hunt { Plan }
 import ./keys
@@ -23,6 +24,7 @@ type Command =
 
 data HuntOptions {
   out: cli.File?,  // where to save cases (default: crashes)
+  files: cli.File?,  // what each copy's folder starts with
   seed: Int?,  // what decides the keys (default: a new one)
   runs: Positive?,  // how many sequences to try (default: 1000, or no limit with --time)
   time: Duration?,  // stop exploring after this long
@@ -46,6 +48,7 @@ Command is cli.Cli
 
 HuntOptions is cli.Cli {
   out as "-o --out FOLDER"
+  files as "--files FOLDER"
   words as "--word TEXT"
   jobs as "-j --jobs"
   crash_codes as "--crash-code N"
@@ -66,6 +69,7 @@ fn plan_for(program: Str, arguments: [Text], options: HuntOptions) -> Plan {
   launch = Launch {
     program: locate(program),
     arguments,
+    files: if options.files is some(folder) { io.real_path(folder.path()) } else { none },
     columns: options.columns,
     rows: options.rows,
     patience_ms: options.patience.ms(),
@@ -88,11 +92,12 @@ fn plan_for(program: Str, arguments: [Text], options: HuntOptions) -> Plan {
 
 fn run_hunt(plan: Plan) -> u8 {
   processes.check_available()
+  files = Fixture.load(plan.launch.files)
 
   // It's better to learn now than after the first crash that nothing can be saved.
   io.make_folders(plan.folder)
   print("Seed {plan.seed}")
-  report = hunt.hunt(plan, sequence => session.run(plan.launch, sequence))
+  report = hunt.hunt(plan, sequence => session.run(plan.launch, files, sequence))
   print("")
   runs = report.runs.with_noun("run", "runs")
   print(
@@ -106,7 +111,7 @@ fn replay(file: cli.File) -> u8 {
   case = cases.load(file.path())
   processes.check_available()
   print("Keys: {keys.describe(case.keys)}")
-  ran = session.run(case.launch, case.keys)
+  ran = session.run(case.launch, Fixture.load(case.launch.files), case.keys)
   print_screen(ran.last_screen)
   print("After {ran.keys_sent.with_noun("key", "keys")}: {ran.outcome.describe()}")
   if ran.outcome != :failed(case.failure) { print("The case had: {case.failure.describe()}") }

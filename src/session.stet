@@ -2,6 +2,7 @@
 import exec
 import io
 import tasks
+import ./fixture { Fixture }
 import ./keys { Key }
 import ./launch { Launch }
 import ./layout { Shape }
@@ -43,8 +44,9 @@ type Session {
 // - `pause`: the least time to wait, which the patience is added to.
 data Wait { awaited: Awaited, sent: Size = 0, to_read: Size = 0, pause: Duration }
 
-pub fn run(launch: Launch, sequence: [Key]) -> Run {
+pub fn run(launch: Launch, files: Fixture, sequence: [Key]) -> Run {
   io.with_temp_folder(scratch => {
+    files.copy_into(scratch)
     terminal = Terminal.start(launch, scratch)
     var session = Session { launch, scratch_name: "{scratch}", terminal }
     (outcome, keys_sent) = session.play(sequence)

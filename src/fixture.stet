@@ -1,0 +1,46 @@
+// The files that each scratch folder starts with. They're read once, so that every copy gets the
+// same ones even if their folder changes during a hunt.
+import error
+import file_details
+import io
+import system
+
+type Entry = folder(name: Text) | file(name: Text, contents: List<u8>, mode: Int)
+
+pub type Fixture { entries: List<Entry> = [] }
+
+// With no folder, each copy starts with no files.
+pub fn Fixture.load(folder: Text?) -> Fixture {
+  top = folder else return Fixture {}
+  var entries = List<Entry>()
+  for entry in io.walk(system.any_path(top), _ => true) {
+    entries.push(match entry.stat.kind {
+      :folder => :folder(entry.name)
+      :file => {
+        file = io.open(entry.path)
+        :file(entry.name, file.read_all(), file_details.metadata_of(file).mode & 0o777)
+      }
+
+      // Through a link, a copy could change the user's real files.
+      else => fail error.other("{entry.path} isn't a plain file or a folder, so it can't be copied")
+    })
+  }
+
+  Fixture { entries }
+}
+
+pub fn Fixture.copy_into(self, scratch: Path) {
+  for entry in @entries {
+    match entry {
+      :folder(name) => io.make_folders(inside(scratch, name), durable: false)
+      :file(name, contents, mode) => {
+        io.save(inside(scratch, name), contents, durable: false)
+        file_details.chmod(inside(scratch, name), mode)
+      }
+    }
+  }
+}
+
+fn inside(scratch: Path, name: Str) -> Path {
+  scratch.inside(name) else panic("a walk only gives names below its folder")
+}
