@@ -19,7 +19,8 @@ import ./shrink { Jobs, Repeats, Trials }
 type Command =
   // explore a program, and save what fails
   | hunt(program: cli.Setting, arguments: cli.Rest, HuntOptions)
-  | replay(case: cli.File)   // send a case's keys to a fresh copy, and show how it ends
+  // send a case's keys to a fresh copy, and show how it ends
+  | replay(case: cli.File, ReplayOptions)
   | list(folder: cli.File?)  // list the saved cases by kind of failure
 
 data HuntOptions {
@@ -39,6 +40,10 @@ data HuntOptions {
   rows: Side = 24,  // the terminal's height
 }
 
+data ReplayOptions {
+  program: cli.Setting?,  // run this in place of the case's program, as to try a fix
+}
+
 type Positive = Int where 1 <= it <= 1_000_000_000
 type Word = Text where keys.typing(it) is not none, "can't have a control character"
 type Patience = Duration where 1ms <= it <= 1h, "has to be from 1ms to 1h"
@@ -53,6 +58,8 @@ HuntOptions is cli.Cli {
   jobs as "-j --jobs"
   crash_codes as "--crash-code N"
 }
+
+ReplayOptions is cli.Cli { program as "--program PROGRAM" }
 
 const default_runs = 1000
 const failure_code: u8 = 1
@@ -107,8 +114,9 @@ fn run_hunt(plan: Plan) -> u8 {
   if report.hits > 0 { failure_code } else { 0 }
 }
 
-fn replay(file: cli.File) -> u8 {
-  case = cases.load(file.path())
+fn replay(file: cli.File, options: ReplayOptions) -> u8 {
+  var case = cases.load(file.path())
+  if options.program is some(program) { case.launch.program = locate(program.text()) }
   processes.check_available()
   print("Keys: {keys.describe(case.keys)}")
   ran = session.run(case.launch, Fixture.load(case.launch.files), case.keys)
@@ -128,7 +136,7 @@ fn run(command: Command) -> u8 {
   match command {
     :hunt(program, arguments, options) =>
       run_hunt(plan_for(program.text(), arguments.texts(), options))
-    :replay(case) => replay(case)
+    :replay(case, options) => replay(case, options)
     :list(folder) => list(folder)
   }
 }

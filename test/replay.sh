@@ -80,4 +80,7 @@ replay 0 'still running' n o
 printf '{"failure":{"kind":"stuck"},"status":"shrunk","launch":{"program":"/no/such"},"keys":[]}' > case.json
 expect_exit 2 "$PROGRAM" replay case.json
 expect_text "can't start"
+expect_exit 0 "$PROGRAM" replay --program ./subject case.json
+expect_line 'After 0 keys: still running'
+expect_line 'The case had: freeze-stuck'
 expect_tidy
