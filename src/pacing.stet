@@ -13,8 +13,8 @@ const prompt_delay = 500ms
 // What's being waited for.
 // - `start`: the program to set up its terminal.
 // - `key`: a key to be read and dealt with.
-// - `line_edit`: a key that the terminal keeps for itself, until there's a whole line.
-pub type Awaited = start | key | line_edit
+// - `nothing`: it has nothing to read, as when the terminal keeps a key until there's a whole line.
+pub type Awaited = start | key | nothing
 
 // Whether the program sleeps between keys. One that doesn't, such as a game, isn't frozen just
 // because it's busy.
@@ -43,7 +43,7 @@ pub fn is_ready(awaited: Awaited, habit: Habit, look: Look) -> Bool {
 
   // In line mode, a sleeping program may be yet to set up its screen, or be on its way out.
   is_listening = not look.is_line_mode
-    or awaited is :line_edit
+    or awaited is :nothing
     or look.is_reading_terminal
     or (look.has_printed and look.quiet_for >= prompt_delay)
 

@@ -19,6 +19,9 @@ const escape_pause = 60ms
 // as Ctrl-C, may take a moment to show.
 const delivery_pause = 2ms
 
+// A program that works on a timer, as many draw their frames, may fail a moment after its last key.
+const last_pause = 40ms
+
 // A program has this many times the patience to set up its terminal.
 const start_factor = 5
 
@@ -69,7 +72,8 @@ fn Session.play(edit self, sequence: [Key]) -> (Outcome, Size) {
     if @terminal.bytes_printed > printed { @note_layout(index + 1) }
   }
 
-  (@check_all_read() else :survived, sequence.size)
+  end = @settle(Wait { awaited: :nothing, pause: last_pause }) else @check_all_read()
+  (end else :survived, sequence.size)
 }
 
 fn Session.note_layout(edit self, keys_sent: Size) {
@@ -90,7 +94,7 @@ fn Session.press(edit self, key: Key) -> Outcome? {
   var pause = @launch.pause()
   if to_read == 0 { pause = max(pause, delivery_pause) }
   if key is :special(:escape) { pause = max(pause, escape_pause) }
-  awaited: Awaited = if modes.has(:icanon) and to_read == 0 { :line_edit } else { :key }
+  awaited: Awaited = if modes.has(:icanon) and to_read == 0 { :nothing } else { :key }
   @terminal.send(bytes)
   @settle(Wait { awaited, sent: bytes.size, to_read, pause })
 }

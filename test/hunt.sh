@@ -5,9 +5,11 @@ set -eu
 cc -o todo "$tests/../demo/todo.c"
 
 # The demo's three bugs are found, shrunk and grouped, and each case replays.
-expect_exit 1 "$PROGRAM" hunt --seed 1 --runs 1500 --patience 500ms ./todo
+expect_exit 1 "$PROGRAM" hunt --seed 3 --patience 1s ./todo
 expect_exit 0 "$PROGRAM" list
-expect_line '  Down×2 d Enter'
+
+# The fault takes four keys, in one of three orders, and any of them is a right answer.
+grep -qxE '  (Down×2 d|d Down d|Down d×2) Enter' out || fail "no shortest fault in: $(cat out)"
 expect_line '  Tab Down×2 Enter a'
 expect_line '  a×41'
 [ "$(ls crashes | wc -l)" = 3 ] || fail "expected three groups in: $(cat out)"

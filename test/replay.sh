@@ -39,6 +39,7 @@ replay 0 'quit normally' ^c a
 replay 0 'quit normally' p c
 
 replay 1 SIGSEGV up escape v
+replay 1 SIGSEGV w
 replay 1 'SIGABRT (assertion at .*subject.c:[0-9]*)' '!'
 replay 1 'exit-101 (panic at ./ui.rs:4:5)' P a
 

@@ -58,6 +58,7 @@ static void act(char key) {
     case 'r': for (;;) { read_a_file(); usleep(10000); }
     case 'n': usleep(100000); break;
     case '.': usleep(10000); break;
+    case 'w': usleep(15000); raise(SIGSEGV); break;
     case 'z': raise(SIGSTOP); break;
     case 'x': tcflush(0, TCIFLUSH); break;
     case '?': ask_for_cursor(); break;
