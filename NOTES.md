@@ -19,3 +19,22 @@
 6. The same seed tries the same keys, if the program answers in the same way.
 
 ## Other rules
+- A key is sent once the last one has been read and all of the program's threads are asleep. There's
+  at least 60 ms after Esc, and 40 ms after the last key.
+- A program has five times the patience to leave line mode or ask for a line. One that never sleeps
+  costs one patience in each run, and is then sent a key every 20 ms.
+- Ctrl-S isn't sent while the terminal would take it as "stop output". A program that suspends
+  itself is continued.
+- A copy's HOME and TMPDIR are its scratch folder, TERM is xterm-256color and ESCDELAY is 25. It gets
+  the user's other variables, except XDG_*, TMUX*, LINES and COLUMNS, and writes no core file.
+- A crash report counts only if it was printed after the last key. A sanitizer's report of leaks and
+  Python's KeyboardInterrupt aren't crash reports.
+- Shrinking ends when no single edit still fails, so a shorter way by other keys may exist.
+- A hit isn't shrunk if it has the keys of a case of its kind from this hunt, in order. Of a kind's
+  other hits, the first four are shrunk, and then the 8th, the 16th and so on.
+- A failure that doesn't repeat is saved unshrunk and marked so, unless its kind already has a case
+  from this hunt.
+- `--time` is checked between rounds of 48 runs, so a round and its shrinking are finished first.
+- A program that quits before any key is an error. One that fails before any key gives one case with
+  no keys, and ends the hunt.
+- `--files` takes only plain files and folders. A case has that folder's path, and not its contents.
