@@ -13,8 +13,8 @@ pub data Activity {
   is_busy: Bool = false,
   is_suspended: Bool = false,
   is_reading_terminal: Bool = false,
-  switches: Int = 0,
-  bytes_read: Int = 0,
+  switches: Size = 0,
+  bytes_read: Size = 0,
 }
 
 // Fails on a kernel that was built without the files that `sample` reads.
@@ -28,7 +28,7 @@ pub fn check_available() {
 pub fn sample(pid: Int) -> Activity {
   var activity = Activity {}, waiting: List<Int> = [pid]
   while waiting.pop() is some(next) {
-    is_alive = activity.add_process(next, edit waiting) catch e {
+    is_alive = activity.add_process(next, edit waiting) catch io.Error(e) {
       // Reading about a process that has just gone fails with ESRCH, which has no reason here.
       if e.reason is not :missing | :other { fail e }
       activity.is_busy = true
@@ -48,8 +48,8 @@ fn Activity.add_process(edit self, pid: Int, edit children: List<Int>) -> Bool {
   for thread in io.list_names("/proc/{pid}/task") {
     folder: Path = "/proc/{pid}/task/{thread}"
     status = io.read("{folder}/status")
-    @switches += number(status, "voluntary_ctxt_switches")
-    @switches += number(status, "nonvoluntary_ctxt_switches")
+    add_count(edit @switches, status, "voluntary_ctxt_switches")
+    add_count(edit @switches, status, "nonvoluntary_ctxt_switches")
     match field(status, "State").first() {
       'Z' | 'X' => continue
       'T' => @is_suspended = true
@@ -63,7 +63,7 @@ fn Activity.add_process(edit self, pid: Int, edit children: List<Int>) -> Bool {
 
   // A set-id program hides its counts. Its keys then only seem to be read more slowly.
   counts = io.read("/proc/{pid}/io") catch io.Error { reason: :denied, .. } { return is_alive }
-  @bytes_read += number(counts, "rchar")
+  add_count(edit @bytes_read, counts, "rchar")
   is_alive
 }
 
@@ -76,11 +76,13 @@ fn field(file: [u8], name: Str) -> [u8] {
     if line.cut(':') is (key, some(value)) and key == name { return value.trim() }
   }
 
-  panic("Linux always writes this field")
+  // Linux always writes it, but a /proc that a container emulates may not.
+  fail error.other("a file in /proc has no {name}")
 }
 
-fn number(file: [u8], name: Str) -> Int {
-  field(file, name).to_int() else panic("Linux writes this field as a number")
+fn add_count(edit total: Size, file: [u8], name: Str) {
+  count = field(file, name).parse_digits(10) else fail error.other("{name} in /proc isn't a count")
+  total = Size.of(i128(total) + i128(count)) else fail error.other("{name} in /proc is too large")
 }
 
 // Returns the number of the pseudo-terminal that controls a process, as in /dev/pts/7. Returns none

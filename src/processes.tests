@@ -42,6 +42,15 @@ test "a suspended program is noticed" {
   expect sample(10).is_suspended
 }
 
+test "a status that lacks its counts is an error" {
+  add_thread(10, 10, "S (sleeping)")
+  put(
+    "/proc/10/task/10/status",
+    each("", "voluntary_ctxt_switches:\tmany\n", "voluntary_ctxt_switches:\t9223372036854775807\n"),
+  )
+  expect sample(10) fails error.Error { .. }
+}
+
 test "a terminal's number is found, whatever the program is called" {
   put("/proc/10/stat", "10 (a) 1 (b) S 9 10 10 34823 10 4194304")
   put("/proc/11/stat", "11 (app) S 9 11 11 1083436 11 4194304")
