@@ -5,7 +5,7 @@ set -eu
 cc -o todo "$tests/../demo/todo.c"
 
 # The demo's three bugs are found, shrunk and grouped, and each case replays.
-expect_exit 1 "$PROGRAM" hunt --seed 3 --patience 1s ./todo
+expect_exit 1 "$PROGRAM" hunt --seed 3 --runs 480 --patience 1s ./todo
 expect_exit 0 "$PROGRAM" list
 
 # The fault takes four keys, in one of three orders, and any of them is a right answer.
