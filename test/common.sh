@@ -22,3 +22,15 @@ expect_exit() {
 expect_line() { grep -qxF -- "$1" out || fail "expected the line '$1' in: $(cat out)"; }
 expect_text() { grep -qF -- "$1" out || fail "expected '$1' in: $(cat out)"; }
 expect_tidy() { [ -z "$(ls -A scratch)" ] || fail "scratch folders were left: $(ls -A scratch)"; }
+
+# Prints keys as JSON. A word is a character, ^ and a letter, a special key, or + and a paste.
+keys_json() {
+  for key; do
+    case $key in
+      ?) printf '{"char":"%s"}\n' "$key" ;;
+      ^?) printf '{"ctrl":"%s"}\n' "${key#?}" ;;
+      +*) printf '{"paste":"%s"}\n' "${key#?}" ;;
+      *) printf '{"special":"%s"}\n' "$key" ;;
+    esac
+  done | paste -sd, -
+}

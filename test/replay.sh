@@ -4,18 +4,6 @@ set -eu
 . "$(dirname "$0")/common.sh"
 cc -w -pthread -o subject "$tests/subject.c"
 
-# Prints keys as JSON. A word is a character, ^ and a letter, a special key, or + and a paste.
-keys_json() {
-  for key; do
-    case $key in
-      ?) printf '{"char":"%s"}\n' "$key" ;;
-      ^?) printf '{"ctrl":"%s"}\n' "${key#?}" ;;
-      +*) printf '{"paste":"%s"}\n' "${key#?}" ;;
-      *) printf '{"special":"%s"}\n' "$key" ;;
-    esac
-  done | paste -sd, -
-}
-
 # Replays these keys on $launch, and expects this exit code and verdict.
 replay() {
   exit_code=$1 verdict=$2
