@@ -1,0 +1,76 @@
+#!/bin/sh
+# Crosses the ways that a program can go on after a crash report with the keys that may follow. The
+# verdict may depend only on how it ends, how soon, and whether it read another key first.
+set -eu
+. "$(dirname "$0")/common.sh"
+cc -w -pthread -o steps "$tests/steps.c"
+place='(ValueError at app.py:7)'
+patience=2000
+
+# Replays the keys in the second argument on a program that takes the steps in the first, and
+# expects the verdict in the third. Several of these run at once, and each notes a wrong answer.
+check() {
+  case_file=$(mktemp ./case.XXXXXX)
+  printf '{"failure":{"kind":"stuck"},"status":"shrunk","launch":{%s,%s,%s},"keys":[%s]}' \
+    "\"program\":\"$PWD/steps\"" "\"arguments\":[$(printf '"%s"\n' $1 | paste -sd, -)]" \
+    "\"patience_ms\":$patience" "$(keys_json $2)" > "$case_file"
+  verdict=$("$PROGRAM" replay "$case_file" 2>&1 | grep -E '^(After |crashkeys: )') || true
+  [ "$verdict" = "After $3" ] || echo "[$1] with [$2]: $verdict, and not After $3" >> wrong
+}
+
+# Whatever it does on its way out, and whatever is sent, it's judged as if it had ended at once.
+dies_after() {
+  # In line mode, a run waits half a second for a prompt in any case.
+  for report in report 'line-mode report 600'; do
+    for later in '' 'a up' 'a enter' '+pasted' '^c' '^z a' '^d'; do
+      check "key $report $1 cancel" "x $later" "1 key: exit-1 $place"
+    done
+
+    check "key key $report $1 abort" 'a x a enter' "2 keys: SIGABRT $place"
+    check "key $report $1 quit" 'x a enter' '1 key: quit normally'
+    check "$report $1 cancel" 'a enter' "0 keys: exit-1 $place"
+  done
+}
+
+# The report may come late or in parts, and a thread may be waiting for a key that never comes.
+dies_awkwardly() {
+  check 'key 400 report sleep cancel' 'x a b' "1 key: exit-1 $place"
+  check 'key heading 400 place sleep cancel' 'x a b' "1 key: exit-1 $place"
+  check 'key heading 1500 place 1000 cancel' 'x a b' "1 key: exit-1 $place"
+  check 'key 1500 report 1000 cancel' 'x a b' "1 key: exit-1 $place"
+  check 'key key-thread report sleep cancel' x "1 key: exit-1 $place"
+  check 'key poll report sleep cancel' 'a x a' "2 keys: exit-1 $place"
+  check 'key other-report key report sleep cancel' 'a x a' "2 keys: exit-1 $place"
+  check 'key other-report 1500 report 1000 cancel' x "1 key: exit-1 $place"
+}
+
+# However and whenever it reads another key, its report no longer counts.
+recovers_by() {
+  for before in 'report' 'report sleep' 'report load' '400 report sleep'; do
+    check "key $before $1 cancel" 'x q' '2 keys: quit normally'
+    check "key $before $1 sleep cancel" 'x q a' '3 keys: quit normally'
+    check "key $before $1 abort" 'x q' '2 keys: SIGABRT'
+  done
+
+  check "report $1 cancel" q '1 key: quit normally'
+  check "key line-mode report $1 cancel" 'x q enter' '3 keys: quit normally'
+  check "key line-mode report $1 cancel" 'x ^d' '2 keys: quit normally'
+  check "key report $1 cancel" 'x ^c' '2 keys: quit normally'
+}
+
+# The patience counts from the report, and a program that outlasts it gets no special treatment.
+outlasts_patience() {
+  check 'key report 3000 cancel' x '1 key: still running'
+  check 'key report 3000 cancel' 'x a' '2 keys: freeze-stuck'
+  check 'key report 1500 log 1500 cancel' x '1 key: still running'
+  check 'report 3000 cancel' a '1 key: freeze-stuck'
+}
+
+for delay in sleep spin load discard join draw; do dies_after $delay & done
+for reading in key tty-key 'poll key'; do recovers_by "$reading" & done
+dies_awkwardly &
+outlasts_patience &
+wait
+
+[ ! -e wrong ] || fail "$(wc -l < wrong) of $(ls case.* | wc -l) were wrong: $(sort wrong)"
+expect_tidy

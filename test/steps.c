@@ -1,0 +1,83 @@
+// A program for the tests to run. It leaves line mode, and takes the steps that its arguments name.
+#include <fcntl.h>
+#include <poll.h>
+#include <pthread.h>
+#include <stdio.h>
+#include <stdlib.h>
+#include <string.h>
+#include <sys/socket.h>
+#include <termios.h>
+#include <time.h>
+#include <unistd.h>
+
+enum { moment_ms = 200 };
+
+static struct termios line_mode, key_mode;
+
+static void nap(int ms) { usleep(ms * 1000); }
+
+static long now_ms(void) {
+  struct timespec now;
+  clock_gettime(CLOCK_MONOTONIC, &now);
+  return now.tv_sec * 1000 + now.tv_nsec / 1000000;
+}
+
+static void *read_byte(void *descriptor) {
+  char byte;
+  read((long)descriptor, &byte, 1);
+  return NULL;
+}
+
+static void start_reader(long descriptor) {
+  pthread_t thread;
+  pthread_create(&thread, NULL, read_byte, (void *)descriptor);
+}
+
+static void read_file(const char *path) {
+  char bytes[64];
+  int file = open(path, O_RDONLY);
+  read(file, bytes, sizeof bytes);
+  close(file);
+}
+
+#define STEP(name) else if (strcmp(step, name) == 0)
+
+static void take(const char *step) {
+  struct pollfd input = {0, POLLIN};
+  int pair[2];
+  if (atoi(step) > 0) nap(atoi(step));
+  STEP("line-mode") tcsetattr(0, TCSANOW, &line_mode);
+  STEP("key-mode") tcsetattr(0, TCSANOW, &key_mode);
+  STEP("key") read_byte(0);
+  STEP("tty-key") read_file("/dev/tty");
+  STEP("poll") poll(&input, 1, -1);
+  STEP("key-thread") start_reader(0);
+  STEP("socket-thread") { socketpair(AF_UNIX, SOCK_STREAM, 0, pair); start_reader(pair[0]); }
+  STEP("heading") printf("Traceback (most recent call last):\n");
+  STEP("place") printf("  File \"app.py\", line 7, in main\nValueError: bad\n");
+  STEP("report") { take("heading"); take("place"); }
+  STEP("other-report") printf("thread 'main' panicked at ui.rs:4:5:\n");
+  STEP("log") printf("closing\n");
+  STEP("quit") exit(0);
+  STEP("cancel") exit(1);
+  STEP("abort") abort();
+
+  // Each of these takes a moment, and reads no key.
+  STEP("sleep") nap(moment_ms);
+  STEP("spin") for (long end = now_ms() + moment_ms; now_ms() < end;) {}
+  STEP("load") for (int i = 0; i < 10; i++) { read_file("/dev/zero"); nap(moment_ms / 10); }
+  STEP("discard") { take("load"); tcflush(0, TCIFLUSH); take("load"); }
+  STEP("join") { take("socket-thread"); nap(moment_ms); }
+  STEP("draw") for (int i = 0; i < 10; i++) { printf("\r%070000d", i); nap(moment_ms / 10); }
+  else { printf("no step is named %s\n", step); exit(2); }
+}
+
+int main(int count, char **arguments) {
+  setbuf(stdout, NULL);
+  tcgetattr(0, &line_mode);
+  key_mode = line_mode;
+  key_mode.c_lflag &= ~(ICANON | ECHO);
+  take("key-mode");
+  printf("ready\n");
+  for (int at = 1; at < count; at++) take(arguments[at]);
+}
