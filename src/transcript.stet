@@ -1,0 +1,116 @@
+// What a program has printed since it last read a key, with when it came and after which keys. A
+// crash report in it still counts, since only reading another key shows that a program recovered.
+import ./reports
+
+// A crash report is looked for in at least this much output at a time.
+const recent_bytes = 1 << 18
+
+// - `keys_sent`: how many keys had been sent when the report was printed.
+// - `keys_ignored`: how many of the last of those the program had slept through.
+pub data Report { site: Text, printed_at: MonotonicTime, keys_sent: Size, keys_ignored: Size }
+
+// The part of the output from `start` to `end`, which arrived at once.
+data Piece { start: Size, end: Size, at: MonotonicTime, keys_sent: Size, keys_ignored: Size }
+
+// - `overflow`: a report that was found as the output grew too long to keep.
+// - `unread_at`: when the last key was last known to be unread.
+pub type Transcript {
+  patience: Duration,
+  output: List<u8> = [],
+  pieces: List<Piece> = [],
+  overflow: Report? = none,
+  keys_sent: Size = 0,
+  keys_read: Size = 0,
+  keys_ignored: Size = 0,
+  sent_at: MonotonicTime = MonotonicTime.distant_past(),
+  unread_at: MonotonicTime = MonotonicTime.distant_past(),
+}
+
+pub fn Transcript.new(patience: Duration) -> Transcript { Transcript { patience } }
+
+pub fn Transcript.has_unread_key(self) -> Bool { @keys_read < @keys_sent }
+
+// `position` counts from 1, and includes any keys of the sequence that were skipped.
+pub fn Transcript.note_sent(edit self, position: Size, now: MonotonicTime) {
+  @keys_sent = position
+  @keys_ignored = 0
+  @sent_at = now
+  @unread_at = now
+}
+
+pub fn Transcript.note_unread(edit self, now: MonotonicTime) { @unread_at = now }
+
+// The program is asleep, so any keys that it hasn't read didn't bring on what it prints next.
+pub fn Transcript.note_asleep(edit self) { @keys_ignored = @keys_sent - @keys_read }
+
+// The program has read its keys, so it has recovered from all that it printed while they waited.
+pub fn Transcript.note_read(edit self) {
+  @keys_read = @keys_sent
+  @keys_ignored = 0
+  @drop_pieces(@pieces.count(piece => piece.at <= @unread_at))
+  for edit piece in @pieces { piece.keys_ignored = 0 }
+  if @overflow is some(report) {
+    @overflow = if report.printed_at > @unread_at {
+      Report { ..report, keys_ignored: 0 }
+    } else {
+      none
+    }
+  }
+}
+
+pub fn Transcript.note_output(edit self, output: [u8], now: MonotonicTime) {
+  start = @output.size
+  @output.extend(output)
+  @pieces.push(Piece {
+    start,
+    end: @output.size,
+    at: now,
+    keys_sent: @keys_sent,
+    keys_ignored: @keys_ignored,
+  })
+
+  if @output.size > 2 * recent_bytes {
+    @overflow = @recent_report(now)
+    @drop_pieces(@pieces.count(piece => piece.end <= recent_bytes))
+  }
+}
+
+fn Transcript.drop_pieces(edit self, count: Size) {
+  dropped = @pieces[..count].last()?.end else return
+  @output.remove_range(0, dropped)
+  @pieces.remove_range(0, count)
+  for edit piece in @pieces {
+    piece.start -= dropped
+    piece.end -= dropped
+  }
+}
+
+// Returns a report that the program may yet die of, since the patience hasn't run out on it.
+pub fn Transcript.recent_report(self, now: MonotonicTime) -> Report? {
+  @report_since(now - @patience)
+}
+
+// Returns the report that goes with the program's end. One that's older than the patience counts
+// only if no key has been sent since.
+pub fn Transcript.final_report(self, ended_at: MonotonicTime) -> Report? {
+  @report_since(min(ended_at - @patience, @sent_at))
+}
+
+fn Transcript.report_since(self, since: MonotonicTime) -> Report? {
+  first = @pieces.count(piece => piece.at < since)
+  if @find_from(first) is some(report) { return report }
+
+  // It may have begun earlier, or have been pushed out by what followed.
+  if first > 0 and @find_from(0) is some(report) and report.printed_at >= since { return report }
+  if @overflow is some(report) and report.printed_at >= since { report } else { none }
+}
+
+// Looks in the pieces from `first` on. A report is dated by the piece that completes it.
+fn Transcript.find_from(self, first: Size) -> Report? {
+  pieces = @pieces[first..]
+  start = (try pieces.first()).start
+  site = try reports.find_site(@output[start..])
+  last =
+    pieces[pieces.partition_point(piece => reports.find_site(@output[start..piece.end]) != site)]
+  Report { site, printed_at: last.at, keys_sent: last.keys_sent, keys_ignored: last.keys_ignored }
+}
