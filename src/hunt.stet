@@ -86,7 +86,9 @@ fn Hunt.learn<E>(edit self, sent: [Key], result: Run, run: concurrent fn([Key]) 
 
   // It froze before the key that it didn't read, and each visit there would cost the patience.
   if failure is :stuck and not sent.is_empty() { @corpus.retire(sent[..sent.size - 1]) }
-  if @findings.note_hit(failure, sent) { @investigate(failure, sent, run) }
+  if not @findings.note_hit(failure, sent) { return }
+  print("Run {@runs}: {failure.describe()} after {result.describe_count()}")
+  @investigate(failure, sent, run)
 }
 
 fn Hunt.investigate<E>(
@@ -95,7 +97,6 @@ fn Hunt.investigate<E>(
   sent: [Key],
   run: concurrent fn([Key]) -> Run fails E,
 ) {
-  print("Run {@runs}: {failure.describe()} after {sent.size.with_noun("key", "keys")}")
   shrunk = shrink.shrink(sent, failure, @plan.trials, sequence => run(sequence).outcome)
   print("  {keys.describe(shrunk.keys)}{shrunk.status.remark}")
   if not @findings.note_shrunk(failure, sent, shrunk) { return }

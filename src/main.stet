@@ -121,7 +121,7 @@ fn replay(file: cli.File, options: ReplayOptions) -> u8 {
   print("Keys: {keys.describe(case.keys)}")
   ran = session.run(case.launch, Fixture.load(case.launch.files), case.keys)
   print_screen(ran.last_screen)
-  print("After {ran.keys_sent.with_noun("key", "keys")}: {ran.outcome.describe()}")
+  print("After {ran.describe_count()}: {ran.outcome.describe()}")
   if ran.outcome != :failed(case.failure) { print("The case had: {case.failure.describe()}") }
   if ran.outcome is :failed(_) { failure_code } else { 0 }
 }

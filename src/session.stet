@@ -9,8 +9,8 @@ import ./layout { Shape }
 import ./outcomes { Outcome }
 import ./pacing { Awaited, Habit, Look, Overdue }
 import ./processes
-import ./reports
 import ./terminal { Terminal }
+import ./transcript { Report }
 
 // A program waits a moment after Esc, to see whether it begins a longer key.
 const escape_pause = 60ms
@@ -25,21 +25,31 @@ const last_pause = 40ms
 // A program has this many times the patience to set up its terminal.
 const start_factor = 5
 
-// - `keys_sent`: fewer than were given, if the run ended early.
+// - `keys_sent`: fewer than were given, if the run ended early. If it ended with a crash report,
+//   those that were sent after the report are left out.
+// - `keys_ignored`: how many of the last of those only passed the time until a late report.
 // - `sightings`: each shape that was on the screen, and after how many keys it first was.
 pub data Run {
   outcome: Outcome,
   keys_sent: Size = 0,
+  keys_ignored: Size = 0,
   sightings: Map<Shape, Size> = Map(),
   last_screen: Text = "",
 }
 
+// Says how many keys it took to end the run, as in "3 keys".
+pub fn Run.describe_count(self) -> Text { (@keys_sent - @keys_ignored).with_noun("key", "keys") }
+
+// - `alive_at`: when the program was last known to be running.
+// - `final_report`: the crash report that it ended with.
 type Session {
   launch: read Launch,
   scratch_name: Text,
   terminal: Terminal,
   habit: Habit = :unknown,
   bytes_read: Int = 0,
+  alive_at: MonotonicTime,
+  final_report: Report? = none,
   sightings: Map<Shape, Size> = Map(),
 }
 
@@ -51,15 +61,30 @@ pub fn run(launch: Launch, files: Fixture, sequence: [Key]) -> Run {
   io.with_temp_folder(scratch => {
     files.copy_into(scratch)
     terminal = Terminal.start(launch, scratch)
-    var session = Session { launch, scratch_name: "{scratch}", terminal }
+    var session = Session {
+      launch,
+      scratch_name: "{scratch}",
+      terminal,
+      alive_at: Clock.monotonic(),
+    }
+
     (outcome, keys_sent) = session.play(sequence)
     session.terminal.kill()
     last_screen = session.terminal.screen.frame(0).text()
-    Run { outcome, keys_sent, sightings: take session.sightings, last_screen }
+    var ran = Run { outcome, keys_sent, sightings: take session.sightings, last_screen }
+    if session.final_report is some(report) { ran.end_at(report) }
+    ran
   }) catch e {
     if not tasks.is_canceled() { fail e }
     Run { outcome: :interrupted }
   }
+}
+
+// Makes the run what it would have been if the program had ended as soon as it printed its report.
+fn Run.end_at(edit self, report: Report) {
+  @keys_sent = report.keys_sent
+  @keys_ignored = report.keys_ignored
+  @sightings.retain((_, seen_after) => seen_after < report.keys_sent)
 }
 
 // Returns how the run ended, and after how many keys.
@@ -68,7 +93,7 @@ fn Session.play(edit self, sequence: [Key]) -> (Outcome, Size) {
   @note_layout(0)
   for index, key in sequence {
     printed = @terminal.bytes_printed
-    if @press(key) is some(end) { return (end, index + 1) }
+    if @press(key, index + 1) is some(end) { return (end, index + 1) }
     if @terminal.bytes_printed > printed { @note_layout(index + 1) }
   }
 
@@ -83,7 +108,7 @@ fn Session.note_layout(edit self, keys_sent: Size) {
 }
 
 // Returns none if the program is ready for another key.
-fn Session.press(edit self, key: Key) -> Outcome? {
+fn Session.press(edit self, key: Key, position: Size) -> Outcome? {
   modes = @terminal.modes()
 
   // The terminal would hold back all output, which looks like a freeze but isn't the program's.
@@ -95,7 +120,8 @@ fn Session.press(edit self, key: Key) -> Outcome? {
   if to_read == 0 { pause = max(pause, delivery_pause) }
   if key is :special(:escape) { pause = max(pause, escape_pause) }
   awaited: Awaited = if modes.has(:icanon) and to_read == 0 { :nothing } else { :key }
-  @terminal.send(bytes)
+  @terminal.send(bytes, position)
+  if not @terminal.shows_read_of(bytes, modes) { @terminal.transcript.note_read() }
   @settle(Wait { awaited, sent: bytes.size, to_read, pause })
 }
 
@@ -181,6 +207,9 @@ fn Session.watch(edit self, wait: Wait) -> Watched {
       has_read_enough: activity.bytes_read >= read_goal,
     }
 
+    @terminal.check_reading()
+    if is_at_rest and look.waited >= pacing.glance { @terminal.transcript.note_asleep() }
+
     if pacing.may_have_dropped_key(look) and not has_checked_input {
       has_checked_input = true
       if @terminal.count_unread() == 0 { read_goal = 0 }
@@ -220,9 +249,15 @@ fn Session.sample(edit self) -> (processes.Activity, Bool) {
 
 // Returns none while the program is running.
 fn Session.verdict(edit self) -> Outcome? {
-  ending = try @terminal.ending()
+  now = Clock.monotonic()
+  ending = @terminal.ending() else {
+    @alive_at = now
+    return none
+  }
+
+  @final_report = @terminal.transcript.final_report(@alive_at)
 
   // Each copy has its own folder, which mustn't make its failure one of a kind.
-  site = reports.find_site(@terminal.recent_output).map(site => site.replace(@scratch_name, "."))
+  site = @final_report.map(report => report.site.replace(@scratch_name, "."))
   outcomes.judge(ending, site, @launch.crash_codes)
 }

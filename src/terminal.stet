@@ -2,33 +2,38 @@
 // everything that it started.
 import error
 import exec
+import file_details
 import net
-import system
+import system { FileTime }
 import tasks
+import unix
 import extra/tui
 import ./launch { Launch }
 import ./outcomes { Ending }
 import ./processes
+import ./transcript { Transcript }
 
 const chunk_bytes = 4096
 
 // A program that floods its terminal is read this much at a time, so that it can still time out.
 const max_chunks = 16
 
-// A crash report is looked for in at least this much of the latest output.
-const recent_bytes = 1 << 18
+// A terminal's access time is set to this, and any read by the program then changes it. Nothing
+// else tells a key that was read from one that was thrown away, as /proc counts reads of all files.
+const unread_mark = FileTime.from_seconds(0)
 
 // - `unsent`: input that the terminal has had no room for yet.
-// - `recent_output`: what was printed since the last key.
+// - `shows_reads`: whether its access time can be relied on.
 // - `bytes_printed`, `reply_bytes`: totals of its output, and of the answers to its queries.
 pub type Terminal {
   child: exec.Child,
   master: net.ConnId,
-  number: Int?,
+  device: Path?,
+  shows_reads: Bool,
   unsent: List<u8> = [],
   pub readonly pid: Int,
   pub readonly screen: tui.Pane,
-  pub readonly recent_output: List<u8> = [],
+  pub transcript: Transcript,
   pub readonly bytes_printed: Int = 0,
   pub readonly reply_bytes: Int = 0,
 }
@@ -69,7 +74,24 @@ pub fn Terminal.start(launch: Launch, scratch: Path) -> Terminal {
   master = Exec.stream(child, :input) else panic("its input is a terminal")
   pid = Exec.pid(child)
   screen = tui.Pane.new(launch.columns, launch.rows, 0)
-  Terminal { child, master, number: processes.terminal_number(pid), pid, screen }
+  device = processes.terminal_number(pid).map(number => system.any_path("/dev/pts/{number}"))
+  shows_reads = Process.uname(:release) is :ok(release) and stamps_every_read(release)
+  Terminal {
+    child,
+    master,
+    device,
+    shows_reads,
+    pid,
+    screen,
+    transcript: Transcript.new(launch.patience()),
+  }
+}
+
+// Before Linux 6.5, a read through /dev/tty left the terminal's own access time as it was.
+fn stamps_every_read(release: Str) -> Bool {
+  [major, minor, ..] =
+    release.split_in(ascii_set(".-")).filter_map(part => part.to_int()) else return false
+  (major, minor) >= (6, 5)
 }
 
 // Returns the terminal's settings, as the program has left them.
@@ -80,11 +102,37 @@ pub fn Terminal.modes(self) -> exec.TerminalModes {
   }
 }
 
-// Sends one key's bytes. They go in one write, unless they're more than the terminal holds.
-pub fn Terminal.send(edit self, bytes: [u8]) {
-  @recent_output.clear()
+// Returns whether it will show if the program reads these bytes. Ctrl-C, Ctrl-\ and Ctrl-Z may act
+// without being read, and in line mode so does Ctrl-D.
+pub fn Terminal.shows_read_of(self, bytes: [u8], modes: exec.TerminalModes) -> Bool {
+  signals = [modes.character(:intr), modes.character(:quit), modes.character(:susp)]
+  ends_input = modes.has(:icanon) and bytes.has(modes.character(:eof))
+  @shows_reads and not ends_input and not signals.any(signal => bytes.has(signal))
+}
+
+// Sends the bytes of the key at this position. They go in one write, unless they're more than the
+// terminal holds.
+pub fn Terminal.send(edit self, bytes: [u8], position: Size) {
+  if not @transcript.has_unread_key() { @mark_unread() }
+  @transcript.note_sent(position, Clock.monotonic())
   @unsent.extend(bytes)
   @write_unsent()
+}
+
+fn Terminal.mark_unread(self) {
+  if @device is some(device) { file_details.set_times(device, unread_mark, unread_mark) }
+}
+
+// Tells the transcript whether the program has read its keys yet.
+pub fn Terminal.check_reading(edit self) {
+  if not @transcript.has_unread_key() { return }
+  device = @device else return
+  details = file_details.metadata(device, false) else fail error.other("a terminal has vanished")
+  if details.accessed == unread_mark {
+    @transcript.note_unread(Clock.monotonic())
+  } else {
+    @transcript.note_read()
+  }
 }
 
 fn Terminal.write_unsent(edit self) {
@@ -99,8 +147,7 @@ fn Terminal.show(edit self, output: [u8]) {
   @unsent.extend(replies)
   @reply_bytes += replies.size
   @bytes_printed += output.size
-  @recent_output.extend(output)
-  if @recent_output.size > 2 * recent_bytes { @recent_output.remove_range(0, recent_bytes) }
+  @transcript.note_output(output, Clock.monotonic())
 }
 
 // Shows the output that has arrived, and sends the input that's waiting. It doesn't wait.
@@ -129,14 +176,17 @@ pub fn Terminal.wait_for_output(edit self, limit: Duration) {
 // from the program's side and sends it again. A program that's in the middle of a key might miss
 // the rest meanwhile, so call it only when the program has had time to finish.
 pub fn Terminal.count_unread(edit self) -> Size {
-  number = @number else return 0
-  side = match Exec.open_stream(system.any_path("/dev/pts/{number}"), :reads) {
+  device = @device else return 0
+  side = match Exec.open_stream(device, :reads) {
     :ok(opened) => opened
     :failed(reason) => fail error.other("can't look at a terminal's input: {reason}")
   }
 
+  // This read mustn't be taken for the program's.
+  @check_reading()
   var unread = List<u8>()
   while Net.read_some(side, edit unread, chunk_bytes) is :ok(count) and count > 0 {}
+  if not unread.is_empty() { @mark_unread() }
   @unsent = unread + @unsent
   unread_size = @unsent.size
   @write_unsent()
@@ -153,6 +203,7 @@ pub fn Terminal.resume(self) {
 pub fn Terminal.ending(edit self) -> Ending? {
   if not Exec.has_ended(@child) { return none }
   @exchange()
+  @check_reading()
   match exec.wait_for_end(@child) {
     :exited(code) => :exited(code)
     :killed(signal) => :killed(signal)
