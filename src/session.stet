@@ -22,6 +22,9 @@ const delivery_pause = 2ms
 // A program that works on a timer, as many draw their frames, may fail a moment after its last key.
 const last_pause = 40ms
 
+// The longest time between two looks at the program.
+const max_nap = 5ms
+
 // A program has this many times the patience to set up its terminal.
 const start_factor = 5
 
@@ -68,7 +71,8 @@ pub fn run(launch: Launch, files: Fixture, sequence: [Key]) -> Run {
       alive_at: Clock.monotonic(),
     }
 
-    (outcome, keys_sent) = session.play(sequence)
+    (seeming, keys_sent) = session.play(sequence)
+    outcome = session.confirm(seeming)
     session.terminal.kill()
     last_screen = session.terminal.screen.frame(0).text()
     var ran = Run { outcome, keys_sent, sightings: take session.sightings, last_screen }
@@ -93,12 +97,39 @@ fn Session.play(edit self, sequence: [Key]) -> (Outcome, Size) {
   @note_layout(0)
   for index, key in sequence {
     printed = @terminal.bytes_printed
-    if @press(key, index + 1) is some(end) { return (end, index + 1) }
+    if @press(key, index + 1) is some(end) { return (end, @terminal.transcript.keys_sent) }
     if @terminal.bytes_printed > printed { @note_layout(index + 1) }
   }
 
   end = @settle(Wait { awaited: :nothing, pause: last_pause }) else @check_all_read()
   (end else :survived, sequence.size)
+}
+
+// A program that seems to be running or frozen may be on its way out after a crash report.
+fn Session.confirm(edit self, seeming: Outcome) -> Outcome {
+  if seeming is :survived | :failed(:spinning | :stuck) {
+    @wait_out_report() else seeming
+  } else {
+    seeming
+  }
+}
+
+// Gives the program the rest of its patience to die of a crash report, and of any that it prints in
+// the next patience. Returns none if it's still running, which is at once if there's no report.
+fn Session.wait_out_report(edit self) -> Outcome? {
+  patience = @launch.patience()
+  latest = Clock.monotonic() + patience
+  while @terminal.transcript.recent_report(@alive_at) is some(report)
+      and report.printed_at <= latest {
+    while @alive_at <= report.printed_at + patience {
+      @terminal.wait_for_output(max_nap)
+      if tasks.is_canceled() { return :interrupted }
+      if @verdict() is some(outcome) { return outcome }
+      _ = @sample()
+    }
+  }
+
+  none
 }
 
 fn Session.note_layout(edit self, keys_sent: Size) {
@@ -109,19 +140,23 @@ fn Session.note_layout(edit self, keys_sent: Size) {
 
 // Returns none if the program is ready for another key.
 fn Session.press(edit self, key: Key, position: Size) -> Outcome? {
+  bytes = key.encode(@terminal.screen)
+
+  // A key that can't be seen to be read has to count as read, and might cut a crash short.
+  is_tracked = @terminal.shows_read_of(bytes)
+  if not is_tracked and @wait_out_report() is some(end) { return end }
   modes = @terminal.modes()
 
   // The terminal would hold back all output, which looks like a freeze but isn't the program's.
   if key is :ctrl('s') and modes.has(:ixon) { return none }
 
-  bytes = key.encode(@terminal.screen)
   to_read = bytes_passed_on(bytes, modes)
   var pause = @launch.pause()
   if to_read == 0 { pause = max(pause, delivery_pause) }
   if key is :special(:escape) { pause = max(pause, escape_pause) }
   awaited: Awaited = if modes.has(:icanon) and to_read == 0 { :nothing } else { :key }
   @terminal.send(bytes, position)
-  if not @terminal.shows_read_of(bytes, modes) { @terminal.transcript.note_read() }
+  if not is_tracked { @terminal.transcript.note_read() }
   @settle(Wait { awaited, sent: bytes.size, to_read, pause })
 }
 
@@ -178,12 +213,11 @@ fn Session.watch(edit self, wait: Wait) -> Watched {
   var looks = 0, busy_looks = 0, nap = 100us, has_checked_input = false
   loop {
     @terminal.wait_for_output(nap)
-    nap = min(nap * 2, 5ms)
+    nap = min(nap * 2, max_nap)
     if tasks.is_canceled() { return :ended(:interrupted) }
     if @verdict() is some(outcome) { return :ended(outcome) }
 
     (activity, is_at_rest) = @sample()
-    if activity.is_suspended { @terminal.resume() }
     now = Clock.monotonic()
     has_new_output = @terminal.bytes_printed > printed
     if has_new_output { last_output = now }
@@ -207,7 +241,6 @@ fn Session.watch(edit self, wait: Wait) -> Watched {
       has_read_enough: activity.bytes_read >= read_goal,
     }
 
-    @terminal.check_reading()
     if is_at_rest and look.waited >= pacing.glance { @terminal.transcript.note_asleep() }
 
     if pacing.may_have_dropped_key(look) and not has_checked_input {
@@ -234,11 +267,13 @@ fn Session.watch(edit self, wait: Wait) -> Watched {
 }
 
 // Returns what the program is doing, and whether it's at rest: all of its threads are asleep, and
-// all that they printed has been shown.
+// all that they printed has been shown. If it's suspended, it's continued.
 fn Session.sample(edit self) -> (processes.Activity, Bool) {
   @terminal.exchange()
   activity = processes.sample(@terminal.pid)
   @bytes_read = activity.bytes_read
+  @terminal.check_reading()
+  if activity.is_suspended { @terminal.resume() }
   if activity.is_busy or activity.is_suspended { return (activity, false) }
 
   // One thread may have woken another as they were looked at, so look again.

@@ -104,7 +104,8 @@ pub fn Terminal.modes(self) -> exec.TerminalModes {
 
 // Returns whether it will show if the program reads these bytes. Ctrl-C, Ctrl-\ and Ctrl-Z may act
 // without being read, and in line mode so does Ctrl-D.
-pub fn Terminal.shows_read_of(self, bytes: [u8], modes: exec.TerminalModes) -> Bool {
+pub fn Terminal.shows_read_of(self, bytes: [u8]) -> Bool {
+  modes = @modes()
   signals = [modes.character(:intr), modes.character(:quit), modes.character(:susp)]
   ends_input = modes.has(:icanon) and bytes.has(modes.character(:eof))
   @shows_reads and not ends_input and not signals.any(signal => bytes.has(signal))

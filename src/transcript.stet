@@ -19,7 +19,7 @@ pub type Transcript {
   output: List<u8> = [],
   pieces: List<Piece> = [],
   overflow: Report? = none,
-  keys_sent: Size = 0,
+  pub readonly keys_sent: Size = 0,
   keys_read: Size = 0,
   keys_ignored: Size = 0,
   sent_at: MonotonicTime = MonotonicTime.distant_past(),
