@@ -32,13 +32,16 @@ dies_after() {
   done
 }
 
-# The report may come late or in parts, and a thread may be waiting for a key that never comes.
+# The report may come late, in parts or from a paste. A thread may be waiting for a key that never
+# comes, and the answer to a query isn't a key.
 dies_awkwardly() {
   check 'key 400 report sleep cancel' 'x a b' "1 key: exit-1 $place"
   check 'key heading 400 place sleep cancel' 'x a b' "1 key: exit-1 $place"
   check 'key heading 1500 place 1000 cancel' 'x a b' "1 key: exit-1 $place"
   check 'key 1500 report 1000 cancel' 'x a b' "1 key: exit-1 $place"
   check 'key key-thread report sleep cancel' x "1 key: exit-1 $place"
+  check 'key sleep key report sleep cancel' +axb "1 key: exit-1 $place"
+  check 'key key report sleep query sleep cancel' +ax "1 key: exit-1 $place"
   check 'key poll report sleep cancel' 'a x a' "2 keys: exit-1 $place"
   check 'key other-report key report sleep cancel' 'a x a' "2 keys: exit-1 $place"
   check 'key other-report 1500 report 1000 cancel' x "1 key: exit-1 $place"
@@ -52,6 +55,8 @@ recovers_by() {
     check "key $before $1 abort" 'x q' '2 keys: SIGABRT'
   done
 
+  check "key sleep report sleep $1 cancel" +xq '1 key: quit normally'
+  check "key load key sleep report sleep $1 cancel" 'a x q' '3 keys: quit normally'
   check "report $1 cancel" q '1 key: quit normally'
   check "key line-mode report $1 cancel" 'x q enter' '3 keys: quit normally'
   check "key line-mode report $1 cancel" 'x ^d' '2 keys: quit normally'

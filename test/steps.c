@@ -50,6 +50,7 @@ static void take(const char *step) {
   STEP("key-mode") tcsetattr(0, TCSANOW, &key_mode);
   STEP("key") read_byte(0);
   STEP("tty-key") read_file("/dev/tty");
+  STEP("query") { printf("\033[6n"); read_file("/dev/tty"); }
   STEP("poll") poll(&input, 1, -1);
   STEP("key-thread") start_reader(0);
   STEP("socket-thread") { socketpair(AF_UNIX, SOCK_STREAM, 0, pair); start_reader(pair[0]); }
