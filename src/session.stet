@@ -155,7 +155,7 @@ fn Session.press(edit self, key: Key, position: Size) -> Outcome? {
   if to_read == 0 { pause = max(pause, delivery_pause) }
   if key is :special(:escape) { pause = max(pause, escape_pause) }
   awaited: Awaited = if modes.has(:icanon) and to_read == 0 { :nothing } else { :key }
-  @terminal.send(bytes, position)
+  @terminal.send(bytes, position, is_paste: key is :paste(_))
   if not is_tracked { @terminal.transcript.note_read() }
   @settle(Wait { awaited, sent: bytes.size, to_read, pause })
 }

@@ -23,6 +23,7 @@ const max_chunks = 16
 const unread_mark = FileTime.from_seconds(0)
 
 // - `unsent`: input that the terminal has had no room for yet.
+// - `has_backlog`: keys may be waiting even after a read, as those of a paste may.
 // - `shows_reads`: whether its access time can be relied on.
 // - `bytes_printed`, `reply_bytes`: totals of its output, and of the answers to its queries.
 pub type Terminal {
@@ -31,6 +32,7 @@ pub type Terminal {
   device: Path?,
   shows_reads: Bool,
   unsent: List<u8> = [],
+  has_backlog: Bool = false,
   pub readonly pid: Int,
   pub readonly screen: tui.Pane,
   pub transcript: Transcript,
@@ -113,7 +115,8 @@ pub fn Terminal.shows_read_of(self, bytes: [u8]) -> Bool {
 
 // Sends the bytes of the key at this position. They go in one write, unless they're more than the
 // terminal holds.
-pub fn Terminal.send(edit self, bytes: [u8], position: Size) {
+pub fn Terminal.send(edit self, bytes: [u8], position: Size, is_paste: Bool) {
+  @has_backlog = is_paste or @transcript.has_unread_key()
   if not @transcript.has_unread_key() { @mark_unread() }
   @transcript.note_sent(position, Clock.monotonic())
   @unsent.extend(bytes)
@@ -126,14 +129,15 @@ fn Terminal.mark_unread(self) {
 
 // Tells the transcript whether the program has read its keys yet.
 pub fn Terminal.check_reading(edit self) {
-  if not @transcript.has_unread_key() { return }
+  if not (@transcript.has_unread_key() or @has_backlog) { return }
   device = @device else return
   details = file_details.metadata(device, false) else fail error.other("a terminal has vanished")
-  if details.accessed == unread_mark {
-    @transcript.note_unread(Clock.monotonic())
-  } else {
+  if details.accessed != unread_mark {
     @transcript.note_read()
+    if @has_backlog { @mark_unread() }
   }
+
+  @transcript.note_unread(Clock.monotonic())
 }
 
 fn Terminal.write_unsent(edit self) {
@@ -147,6 +151,9 @@ fn Terminal.show(edit self, output: [u8]) {
   replies = @screen.push(output)
   @unsent.extend(replies)
   @reply_bytes += replies.size
+
+  // Reading the answer to a query would look like reading on.
+  if not replies.is_empty() { @has_backlog = false }
   @bytes_printed += output.size
   @transcript.note_output(output, Clock.monotonic())
 }

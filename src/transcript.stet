@@ -13,7 +13,7 @@ pub data Report { site: Text, printed_at: MonotonicTime, keys_sent: Size, keys_i
 data Piece { start: Size, end: Size, at: MonotonicTime, keys_sent: Size, keys_ignored: Size }
 
 // - `overflow`: a report that was found as the output grew too long to keep.
-// - `unread_at`: when the last key was last known to be unread.
+// - `unread_at`: the program's next read of a key is known to come after this.
 pub type Transcript {
   patience: Duration,
   output: List<u8> = [],
