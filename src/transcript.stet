@@ -2,8 +2,10 @@
 // crash report in it still counts, since only reading another key shows that a program recovered.
 import ./reports
 
-// A crash report is looked for in at least this much output at a time.
-const recent_bytes = 1 << 18
+// Once there's this much output, it's searched for a report and dropped, except for a tail in which
+// one may have begun. The tail is searched twice, so it's a small part.
+const max_bytes = 1 << 21
+const tail_bytes = 1 << 18
 
 // - `keys_sent`: how many keys had been sent when the report was printed.
 // - `keys_ignored`: how many of the last of those the program had slept through.
@@ -69,9 +71,9 @@ pub fn Transcript.note_output(edit self, output: [u8], now: MonotonicTime) {
     keys_ignored: @keys_ignored,
   })
 
-  if @output.size > 2 * recent_bytes {
+  if @output.size > max_bytes {
     @overflow = @recent_report(now)
-    @drop_pieces(@pieces.count(piece => piece.end <= recent_bytes))
+    @drop_pieces(@pieces.count(piece => piece.end <= max_bytes - tail_bytes))
   }
 }
 

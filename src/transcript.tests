@@ -92,11 +92,11 @@ test "a report outlasts a flood, but not the next key that's read" {
   var transcript = after_one_key(start)
   transcript.note_output(panic_at(4), start + 1ms)
   transcript.note_sent(2, start + 2ms)
-  for _ in 0..16 {
+  for _ in 0..40 {
     transcript.note_output("flood\r\n".repeat(10_000), start + 1s)
   }
 
-  expect transcript.output.size <= 2 * recent_bytes
+  expect transcript.output.size <= max_bytes
   expect transcript.final_report(start + 2s)
     == Report { site: "panic at ui.rs:4:1", printed_at: start + 1ms, keys_sent: 1, keys_ignored: 0 }
   transcript.note_read()

@@ -69,7 +69,7 @@ static void take(const char *step) {
   STEP("load") for (int i = 0; i < 10; i++) { read_file("/dev/zero"); nap(moment_ms / 10); }
   STEP("discard") { take("load"); tcflush(0, TCIFLUSH); take("load"); }
   STEP("join") { take("socket-thread"); nap(moment_ms); }
-  STEP("draw") for (int i = 0; i < 10; i++) { printf("\r%070000d", i); nap(moment_ms / 10); }
+  STEP("draw") for (int i = 0; i < 10; i++) { printf("\r%0250000d", i); nap(moment_ms / 10); }
   else { printf("no step is named %s\n", step); exit(2); }
 }
 
