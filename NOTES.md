@@ -1,22 +1,25 @@
 # Notes
 
 ## Open questions about the spec
-- **Is a nonzero exit code a crash?** Many programs exit with 1 when their user cancels, and the
-  spec says that quitting never counts. So a code alone isn't a crash, unless the maintainer names
-  it with `--crash-code` or it's how a shell reports a fault, such as 139.
-- **What is "the same kind" of failure?** The same signal or exit code with the same place in the
-  crash report, if one was printed, or the same sort of freeze. Two segmentation faults that print
-  nothing are one kind, so they share a group, and shrinking may go from one to the other.
-- **Should a copy be confined?** The spec asks for scratch folders, and that's all that it gets. A
-  program that can run commands or write elsewhere can still do so.
+- **Should keys be slowed down, to see whether a report came before or after a read?** A program is
+  watched from outside, so if it prints a report and reads a waiting key within a few milliseconds,
+  the order doesn't show. The report then counts, and an exit with an error code is a crash. That
+  takes a report in the middle of a paste, or one that comes late, with the next key already sent.
 
 ## Rules that must always hold
 1. A shorter sequence is accepted only if it fails in the same way on every one of several runs.
 2. Shrinking never cuts a special key's bytes in half.
-3. Quitting normally never counts as a crash.
+3. Quitting normally never counts as a crash, whatever was printed before.
 4. A saved case gives back exactly the keys that were saved, and no later hunt overwrites it.
 5. Every copy starts fresh, and leaves no process or scratch folder behind.
 6. The same seed tries the same keys, if the program answers in the same way.
+7. A program that reports a crash and then dies of it within the patience is never said to have quit
+   or to be still running.
+8. An exit code alone isn't a crash, unless `--crash-code` names it or it's how a shell reports a
+   fault, such as 139.
+9. Failures are of one kind if they have the same signal or exit code and the same place in their
+   crash reports, or are the same sort of freeze. Silent segmentation faults are all one kind.
+10. Copies aren't confined. Each gets a scratch folder, and can do all that the program can.
 
 ## Other rules
 - A key is sent once the last one has been read and all of the program's threads are asleep. There's
@@ -27,8 +30,14 @@
   itself is continued.
 - A copy's HOME and TMPDIR are its scratch folder, TERM is xterm-256color and ESCDELAY is 25. It gets
   the user's other variables, except XDG_*, TMUX*, LINES and COLUMNS, and writes no core file.
-- A crash report counts only if it was printed after the last key. A sanitizer's report of leaks and
-  Python's KeyboardInterrupt aren't crash reports.
+- A crash report counts until the program reads another key, or more of a paste. Throwing a key away
+  isn't reading it. Once the patience is over, just sending a key also ends it. A sanitizer's report
+  of leaks and Python's KeyboardInterrupt aren't crash reports.
+- While a report counts, the run's end waits out the patience, even if the program is asking for a
+  key. So do Ctrl-C, Ctrl-\, Ctrl-Z, and Ctrl-D in line mode. A further report in that time gets its
+  own patience, but one after that doesn't.
+- If a report comes late, the keys that the program slept through aren't counted in "After N keys".
+  Its case may still end with one, which keeps the run going until the report.
 - Shrinking ends when no single edit still fails, so a shorter way by other keys may exist.
 - A hit isn't shrunk if it has the keys of a case of its kind from this hunt, in order. Of a kind's
   other hits, the first four are shrunk, and then the 8th, the 16th and so on.

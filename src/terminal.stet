@@ -151,11 +151,11 @@ fn Terminal.show(edit self, output: [u8]) {
   replies = @screen.push(output)
   @unsent.extend(replies)
   @reply_bytes += replies.size
+  @bytes_printed += output.size
+  @transcript.note_output(output, Clock.monotonic())
 
   // Reading the answer to a query would look like reading on.
   if not replies.is_empty() { @has_backlog = false }
-  @bytes_printed += output.size
-  @transcript.note_output(output, Clock.monotonic())
 }
 
 // Shows the output that has arrived, and sends the input that's waiting. It doesn't wait.
