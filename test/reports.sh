@@ -71,10 +71,20 @@ outlasts_patience() {
   check 'report 3000 cancel' a '1 key: freeze-stuck'
 }
 
+# With no report, or once it has recovered, nothing waits for the patience.
+is_not_delayed() {
+  patience=30000 started=$(date +%s)
+  check 'key log key' x '1 key: still running'
+  check 'key log key' 'x ^c' '2 keys: quit normally'
+  check 'key report poll key key' 'x a' '2 keys: still running'
+  [ $(($(date +%s) - started)) -lt 30 ] || echo 'a run waited with no report to wait for' >> wrong
+}
+
 for delay in sleep spin load discard join draw; do dies_after $delay & done
 for reading in key tty-key 'poll key'; do recovers_by "$reading" & done
 dies_awkwardly &
 outlasts_patience &
+is_not_delayed &
 wait
 
 [ ! -e wrong ] || fail "$(wc -l < wrong) of $(ls case.* | wc -l) were wrong: $(sort wrong)"
