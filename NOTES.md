@@ -33,6 +33,8 @@
 - A crash report counts until the program reads another key, or more of a paste. Throwing a key away
   isn't reading it. Once the patience is over, just sending a key also ends it. A sanitizer's report
   of leaks and Python's KeyboardInterrupt aren't crash reports.
+- A Python exception group goes by its first member that isn't a KeyboardInterrupt or a SystemExit,
+  and isn't a crash report if it has no other. A value that Node throws goes by where it was thrown.
 - While a report counts, the run's end waits out the patience, even if the program is asking for a
   key. So do Ctrl-C, Ctrl-\, Ctrl-Z, and Ctrl-D in line mode. A further report in that time gets its
   own patience, but one after that doesn't.

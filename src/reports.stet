@@ -13,6 +13,7 @@ pub fn find_site(output: [u8]) -> Text? {
     else java(lines)
     else node(lines)
     else c_library(lines)
+    else undefined_behavior(lines)
 }
 
 type Scanning = text | after_escape | in_sequence
@@ -43,56 +44,151 @@ fn after(lines: [Str], marker: Str) -> (Str, [Str])? {
 }
 
 fn sanitizer(lines: [Str]) -> Text? {
-  (summary, _) = try after(lines, "SUMMARY: ")
+  line = try lines.first_where(line => line.contains("SUMMARY: ") and line.contains("Sanitizer: "))
+  summary = try line.cut_text("SUMMARY: ").1
 
   // Leaks are reported when a program quits normally.
-  if summary.contains("Sanitizer: ") and not summary.contains(" leaked in ") {
-    summary.trim()
-  } else {
-    none
-  }
+  if summary.contains(" leaked in ") { none } else { summary.trim() }
 }
 
-fn python(lines: [Str]) -> Text? {
-  // With chained exceptions, the last one is what ended the program.
-  start = try lines.find_last_where(line => line.contains("Traceback (most recent call last):"))
-  below = lines[start + 1..]
-  end = try below.find_where(line => not line.starts_with(" "))
-  exception = below[end].cut(':').0.trim()
-  if exception == "KeyboardInterrupt" { return none }
-  frame = try below[..end].last_where(line => line.starts_with("  File \""))
-  (file, place) = frame.trim_prefix("  File \"").cut_text("\", line ")
-  "{exception} at {file}:{(try place).cut(',').0}"
+// GCC's sanitizer prints only "file:line:column: runtime error: what", with no summary.
+fn undefined_behavior(lines: [Str]) -> Text? {
+  for line in lines {
+    (before, some(_)) = line.cut_text(": runtime error: ") else continue
+    place = before.words().last() else continue
+    if ends_with_line_number(place) { return "undefined behavior at {place}" }
+  }
+
+  none
 }
+
+fn ends_with_line_number(place: Str) -> Bool {
+  place.cut_last(':').1 is some(number) and number.parse_digits(10) is not none
+}
+
+// A Python exception's name, and the innermost frame of its traceback.
+data Raised { exception: Text, place: Text? }
+
+fn Raised.site(self) -> Text {
+  if @place is some(place) { "{@exception} at {place}" } else { @exception }
+}
+
+// With chained exceptions, the last one is what ended the program. That may be a group.
+fn python(lines: [Str]) -> Text? {
+  group = lines.find_last_where(line => line.starts_with("  +-+---------------- 1 "))
+  raised = last_traceback(lines[(group else 0)..]) else return exception_group(lines, try group)
+  if raised.exception == "KeyboardInterrupt" { none } else { raised.site() }
+}
+
+// This passes over the tracebacks in a group, whose frames are behind a margin.
+fn last_traceback(lines: [Str]) -> Raised? {
+  for at, heading in reverse lines {
+    if not heading.contains("Traceback (most recent call last):") { continue }
+    below = lines[at + 1..]
+    if behind_margin(try below.first()) is not none { continue }
+    end = try below.find_where(line => not line.starts_with(" "))
+    return Raised { exception: exception_name(below[end]), place: try last_frame(below[..end]) }
+  }
+
+  none
+}
+
+fn exception_name(line: Str) -> Str { line.cut(':').0.trim() }
+
+fn last_frame(lines: [Str]) -> Text? {
+  frame = try lines.last_where(line => line.starts_with("  File \""))
+  (file, place) = frame.trim_prefix("  File \"").cut_text("\", line ")
+  "{file}:{(try place).cut(',').0}"
+}
+
+// A group goes by its first error, since its own frame is the same for every asyncio.TaskGroup.
+// Its members begin at `start`, each below a line of dashes.
+fn exception_group(lines: [Str], start: Size) -> Text? {
+  var group_place = last_frame(without_margins(lines[..start]))
+  for member in lines[start..].split_where(line => line.trim_start().starts_with("+-")) {
+    text = without_margins(member)
+    first = text.first() else continue
+    if member.any(line => line.contains(" sub-exception")) {
+      group_place = last_frame(text) else group_place
+      continue
+    }
+
+    // One that was put in the group without being raised has no traceback.
+    raised = last_traceback(text)
+      else Raised { exception: exception_name(first), place: group_place }
+    if raised.exception != "KeyboardInterrupt" and raised.exception != "SystemExit" {
+      return raised.site()
+    }
+  }
+
+  none
+}
+
+fn without_margins(lines: [Str]) -> List<Str> { lines.filter_map(line => behind_margin(line)) }
+
+fn behind_margin(line: Str) -> Str? { line.trim_start().strip_prefix("| ") }
 
 fn rust(lines: [Str]) -> Text? {
-  (rest, _) = try after(lines, " panicked at ")
+  var is_in_message = false
+  for line in lines {
+    // Before Rust 1.73, the message came first, in quotes, and could take several lines.
+    if line.cut_text(" panicked at ").1 is some(rest) {
+      is_in_message = rest.starts_with("'")
+    } else if not (is_in_message and line.contains("', ")) {
+      continue
+    }
 
-  // Before Rust 1.73, the message came first.
-  place = try rest.words().last()
-  if place.contains(".rs:") { "panic at {place.trim_suffix(":")}" } else { none }
+    place = line.words().last() else continue
+    if place.contains(".rs:") { return "panic at {place.trim_suffix(":")}" }
+  }
+
+  none
 }
 
 fn go(lines: [Str]) -> Text? {
   (_, below) = try (after(lines, "panic: ") else after(lines, "fatal error: "))
-  (_, frames) = try after(below, "goroutine ")
-  frame = try frames.first_where(line => line.contains(".go:") and not line.contains("runtime/"))
+  (_, stack) = try after(below, "goroutine ")
+  frames = stack.filter(line => line.contains(".go:"))
+  frame = try (frames.first_where(line => not line.contains("runtime/")) else frames.first())
   "panic at {try frame.words().first()}"
 }
 
 fn java(lines: [Str]) -> Text? {
   (rest, below) = try after(lines, "Exception in thread \"")
-  exception = (try rest.cut_text("\" ").1).cut(':').0
-  "{exception.trim()} {try first_frame(below)}"
+  exception = exception_name(try rest.cut_text("\" ").1)
+
+  // An OutOfMemoryError may have no frames.
+  if first_frame(below) is some(frame) { "{exception} {frame}" } else { exception }
 }
 
+// Node's version ends its report, but a program may print that too, so it isn't enough.
 fn node(lines: [Str]) -> Text? {
-  end = try lines.find_where(line => line.starts_with("Node.js v"))
-  "uncaught error {try first_frame(lines[..end])}"
+  above = lines[..try lines.find_last_where(line => line.starts_with("Node.js v"))]
+  if first_frame(above) is some(frame) { return "uncaught error {frame}" }
+
+  // Only an Error has frames. Any other value comes below its place, the source line, and a caret
+  // if that line is short enough.
+  caret = above.find_last_where(line => line.trim().starts_with("^")) else above.size
+  places = above[..caret].filter_map(line => thrown_at(line))
+  "uncaught error at {try places.last()}"
 }
 
-fn first_frame(lines: [Str]) -> Str? {
-  (try lines.first_where(line => line.trim_start().starts_with("at "))).trim()
+// Returns the "/app/ui.js:3" that ends this line, without what was on the screen before it.
+fn thrown_at(line: Str) -> Text? {
+  word = try line.words().last()
+  if not ends_with_line_number(word) { return none }
+  for start in ["node:", "file://", "[eval]", "/"] {
+    if word.cut_text(start).1 is some(rest) { return "{start}{rest}" }
+  }
+
+  none
+}
+
+fn first_frame(lines: [Str]) -> Str? { (try lines.first_where(line => is_frame(line))).trim() }
+
+// A frame is indented, which tells it from a message such as "at least 7".
+fn is_frame(line: Str) -> Bool {
+  line.trim_start().starts_with("at ") and not line.starts_with("at ")
 }
 
 const abort_messages: List<Text> = [

@@ -18,6 +18,90 @@ test "a Python traceback gives its last exception and innermost frame" {
   ]) == "IndexError at /app/list.py:12"
 }
 
+// Returns the site in an exception group with these members, as Python 3.11 prints it.
+fn site_in_group(members: [Str], before: [Str] = [], after: [Str] = []) -> Text? {
+  heading: List<Str> = [
+    "> x  + Exception Group Traceback (most recent call last):",
+    `  |   File "/lib/asyncio/taskgroups.py", line 145, in __aexit__`,
+    "  |     raise me from None",
+    "  | ExceptionGroup: unhandled errors in a TaskGroup (2 sub-exceptions)",
+    "  +-+---------------- 1 ----------------",
+  ]
+
+  site_in(before + heading + members + ["    +------------------------------------"] + after)
+}
+
+test "a Python exception group gives its first error" {
+  expect site_in_group([
+    "    | Traceback (most recent call last):",
+    `    |   File "/app/ui.py", line 2, in pick`,
+    "    | ValueError: a message",
+    "of two lines",
+    "    +---------------- 2 ----------------",
+    "    | Traceback (most recent call last):",
+    `    |   File "/app/ui.py", line 3, in draw`,
+    "    | KeyError: 3",
+  ]) == "ValueError at /app/ui.py:2"
+  expect site_in_group([
+    "    | KeyboardInterrupt",
+    "    +---------------- 2 ----------------",
+    "    | ExceptionGroup: inner (1 sub-exception)",
+    "    +-+---------------- 1 ----------------",
+    "      | Traceback (most recent call last):",
+    `      |   File "/app/ui.py", line 3, in pick`,
+    "      | ZeroDivisionError: division by zero",
+    "      | ",
+    "      | The above exception was the direct cause of the following exception:",
+    "      | ",
+    "      | Traceback (most recent call last):",
+    `      |   File "/app/ui.py", line 4, in pick`,
+    "      | KeyError: 1",
+  ]) == "KeyError at /app/ui.py:4"
+  expect site_in_group(["    | ValueError: 2"]) == "ValueError at /lib/asyncio/taskgroups.py:145"
+}
+
+test "a group of requests to stop isn't a report" {
+  expect site_in_group([each("    | KeyboardInterrupt", "    | SystemExit: 1")]) is none
+}
+
+test "of a group and a plain traceback, the later one counts" {
+  plain = ["Traceback (most recent call last):", `  File "ui.py", line 9`, "OSError"]
+  expect site_in_group(["    | KeyError"], after: plain) == "OSError at ui.py:9"
+  expect site_in_group(["    | KeyError"], before: plain)
+    == "KeyError at /lib/asyncio/taskgroups.py:145"
+}
+
+test "a value that Node throws gives its place, whatever it is and whatever is on the screen" {
+  screen = each("", "Name: abc")
+  value = each("bad", "null", "at least 7", "can't reach http://example.com:80")
+  expect site_in(["{screen}/app/ui.js:3", "  throw it", "  ^", value, "", "Node.js v22.1.0"])
+    == "uncaught error at /app/ui.js:3"
+  expect site_in(["{screen}file:///app/ui.mjs:1", "a();throw it", "", "bad", "", "Node.js v22.1.0"])
+    == "uncaught error at file:///app/ui.mjs:1"
+}
+
+test "a report counts even without its usual frame or summary" {
+  expect site_in([`Exception in thread "main" java.lang.OutOfMemoryError: Java heap space`])
+    == "java.lang.OutOfMemoryError"
+  expect site_in(["panic: 7", "goroutine 1 [running]:", "\t/app/runtime/ui.go:31 +0x1d"])
+    == "panic at /app/runtime/ui.go:31"
+  expect site_in(["thread 'main' panicked at 'assertion failed", " right: `7`', src/ui.rs:4:5"])
+    == "panic at src/ui.rs:4:5"
+  expect site_in(["ui.c:1:43: runtime error: signed integer overflow: 2147483647 + 1"])
+    == "undefined behavior at ui.c:1:43"
+}
+
+test "words on the screen that look like a report's don't hide the real one" {
+  screen =
+    each("SUMMARY: 3 tasks", "Ann panicked at noon", "Node.js v22.1.0", "calc: runtime error: 1/0")
+  expect site_in([screen]) is none
+  expect site_in([screen, "SUMMARY: AddressSanitizer: SEGV ui.c:7"])
+    == "AddressSanitizer: SEGV ui.c:7"
+  expect site_in([screen, "thread 'main' panicked at ui.rs:4:5:"]) == "panic at ui.rs:4:5"
+  expect site_in([screen, "Error", "    at /app/ui.js:2:9", "Node.js v22.1.0"])
+    == "uncaught error at /app/ui.js:2:9"
+}
+
 test "other languages' reports give their places" {
   expect site_in(["> thread 'main' (812) panicked at src/ui.rs:4:5:", "index is 7"])
     == "panic at src/ui.rs:4:5"
@@ -70,6 +154,12 @@ table Fragment | text: Str {
   frame        | " at "
   assertion    | ": Assertion `"
   free         | "free(): "
+  group        | "\n  +-+---------------- 1 ----------------\n"
+  margin       | "    | "
+  caret        | "\n^"
+  node         | "\nNode.js v"
+  script       | "/é.js:1"
+  undefined    | ": runtime error: "
 }
 
 test "any jumble of reports gives one line or nothing" (fragments: List<Fragment>, tail: List<u8>) {

@@ -1,0 +1,64 @@
+#!/bin/sh
+# Crashes real Python, Node and C programs, so that the reports are the ones they really print.
+set -eu
+. "$(dirname "$0")/common.sh"
+
+if ! python3 -c 'from asyncio import TaskGroup' 2> /dev/null ||
+  ! node -e 'process.exit(+(parseInt(process.versions.node) < 18))' 2> /dev/null; then
+  echo 'this needs Python 3.11 and Node 18, or later ones' > "$SKIP_FILE"
+  exit 0
+fi
+
+# A version manager's wrapper may not work in a copy's empty home.
+python=$(python3 -c 'import sys; print(sys.executable)')
+node=$(node -p process.execPath)
+here=$(pwd -P)
+
+# Sends Enter to this program with this argument, and expects a verdict that matches this pattern.
+expect_verdict() {
+  printf '{"failure":{"kind":"stuck"},"status":"shrunk","launch":{%s},"keys":[%s]}' \
+    "\"program\":\"$1\",\"arguments\":[\"$2\"],\"pause_ms\":300,\"patience_ms\":10000" \
+    "$(keys_json enter enter)" > case.json
+  [ "$3" = 'quit normally' ] && exit_code=0 || exit_code=1
+  expect_exit $exit_code "$PROGRAM" replay case.json
+  sed -n 's/^After [^:]*: //p' out | grep -qx -- "$3" || fail "expected $3 in: $(cat out)"
+}
+
+# Each of these runs its code once it has read a line.
+in_python() {
+  cat > app.py <<END
+import asyncio, sys
+async def pick(): raise ValueError("two\nlines")
+async def group(work):
+    async with asyncio.TaskGroup() as tasks: tasks.create_task(work)
+input("> ")
+$1
+END
+  expect_verdict "$python" "$here/app.py" "$2"
+}
+
+in_node() {
+  printf 'fs = require("fs"); fs.readSync(0, Buffer.alloc(9)); fs.writeSync(1, "> x")\n%s\n' "$1" > app.cjs
+  expect_verdict "$node" "$here/app.cjs" "$2"
+}
+
+in_python '[][1]' "exit-1 (IndexError at $here/app.py:6)"
+in_python 'asyncio.run(group(pick()))' "exit-1 (ValueError at $here/app.py:2)"
+in_python 'asyncio.run(group(group(pick())))' "exit-1 (ValueError at $here/app.py:2)"
+in_python 'raise ExceptionGroup("all", [KeyError(1)])' "exit-1 (KeyError at $here/app.py:6)"
+in_python 'try: int("x")
+except* ValueError: raise' "exit-1 (ValueError at $here/app.py:6)"
+in_python 'raise BaseExceptionGroup("all", [KeyboardInterrupt()])' 'quit normally'
+in_python 'sys.exit("nothing was chosen")' 'quit normally'
+
+for value in "'bad'" null '{ code: 7 }'; do
+  in_node "throw $value" "exit-1 (uncaught error at $here/app.cjs:2)"
+done
+in_node 'fs.readFile("missing", error => { throw error })' "exit-1 (uncaught error at $here/app.cjs:2)"
+in_node 'null.x' "exit-1 (uncaught error at .*$here/app.cjs:2:6))"
+in_node 'console.log("\nNode.js " + process.version); process.exit(1)' 'quit normally'
+
+echo 'int getchar(void); int main(void) { return getchar() + 2147483647; }' > app.c
+cc -fsanitize=undefined -fno-sanitize-recover -o app app.c
+expect_verdict "$here/app" '' 'exit-1 (.*undefined.behavior.* app.c:1:[0-9]*.*)'
+expect_tidy
