@@ -24,6 +24,9 @@ fn is_request_to_stop(signal: Int) -> Bool { signal is 1 | 2 | 3 | 15 }
 // These are SIGILL, SIGTRAP, SIGABRT, SIGBUS, SIGFPE, SIGSEGV and SIGSYS.
 fn is_fault(signal: Int) -> Bool { signal is 4..=8 | 11 | 31 }
 
+// The exit codes by which a shell reports those.
+spec fn is_shell_fault(code: Int) -> Bool { code is 132..=136 | 139 | 159 }
+
 // Tells a crash from a quit. `crash_codes` are the exit codes that the user calls crashes.
 pub fn judge(ending: Ending, site: Text?, crash_codes: [ErrorCode]) -> Outcome {
   claim result is :quit | :failed(:signal(_)) | :failed(:exit(_))
@@ -32,7 +35,7 @@ pub fn judge(ending: Ending, site: Text?, crash_codes: [ErrorCode]) -> Outcome {
   claim if ending is :exited(0) | :killed(1 | 2 | 3 | 15) { result is :quit }
 
   // Nor does giving up with an error code, unless something else says that it crashed.
-  claim if ending is :exited(code) and (code <= 131 or code == 143 or code >= 160) {
+  claim if ending is :exited(code) and not is_shell_fault(code) {
     if site is none and not crash_codes.any(named => named == code) { result is :quit }
   }
 
@@ -41,8 +44,14 @@ pub fn judge(ending: Ending, site: Text?, crash_codes: [ErrorCode]) -> Outcome {
     result == :failed(:signal(Crash { number: signal, site }))
   }
 
-  claim if ending is :exited(code) and code != 0 {
-    if site is not none or crash_codes.any(named => named == code) { result is :failed(_) }
+  claim if ending is :exited(code) and is_shell_fault(code) {
+    result is :failed(:signal(crash)) and crash.number == code - 128 and crash.site == site
+  }
+
+  claim if ending is :exited(code) and code != 0 and not is_shell_fault(code) {
+    if site is not none or crash_codes.any(named => named == code) {
+      result == :failed(:exit(Crash { number: code, site }))
+    }
   }
 
   match ending {
