@@ -1,6 +1,6 @@
 // The ways to make a sequence shorter or simpler. They work on whole keys. Only the text inside a
 // paste is ever cut, and a paste is wrapped in its escape sequences afresh each time it's sent.
-import ./keys { Key, Pasted, Printable }
+import ./keys { Key, Pasted, Printable, presses, text_in }
 
 // What a key becomes if it doesn't matter which one it is.
 pub const plainest: Printable = 'a'
@@ -58,52 +58,98 @@ fn stretches(size: Size) -> List<(Size, Size)> {
   found
 }
 
-// Such a key has no escape sequence of its own, so it can't be a piece of a special key.
-pub spec fn is_plain(key: Key) -> Bool { key is :char(_) | :paste(_) | :special(:enter) }
+// Whether this character is `plainest`, or is typed or pasted somewhere in the sequence.
+pub spec fn may_type(sequence: [Key], c: Char) -> Bool {
+  c == 'a' or any key in sequence { text_in(key).has(c) }
+}
+
+// Whether a key is one of the sequence's, whole, or is made of its text. So it isn't made of the
+// bytes of a special key.
+pub spec fn comes_from(key: Key, sequence: [Key]) -> Bool {
+  sequence.has(key) or match key {
+    :char(_) | :paste(_) => every c in text_in(key) { may_type(sequence, c) }
+    :special(:enter) => may_type(sequence, '\n')
+    else => false
+  }
+}
+
+// Whether `edited` is no longer than `sequence`, and has nothing new in it.
+pub spec fn is_reduction(edited: [Key], sequence: [Key]) -> Bool {
+  presses(edited) <= presses(sequence) and every key in edited { comes_from(key, sequence) }
+}
 
 // Returns none if the edit doesn't apply, as when it would leave a paste empty.
 pub fn apply(sequence: [Key], change: Edit) -> List<Key>? {
-  claim if result is some(edited) {
-    every key in edited { sequence.has(key) or is_plain(key) }
-  }
+  claim if result is some(edited) { is_reduction(edited, sequence) }
 
   match change {
-    :remove(from, to) => sequence[..from] + sequence[to..]
-    :make_plain(at) => replaced(sequence, at, [:char(plainest)])
-    :type_paste(at) => replaced(sequence, at, try keys.typing(try pasted_text(sequence[at])))
+    :remove(from, to) => replaced(sequence, from, to, [])
+    :make_plain(at) => replaced(sequence, at, at + 1, [:char(plainest)])
+    :type_paste(at) => with_paste_typed(sequence, at)
     :join_paste(at) => with_text_joined(sequence, at)
-    :cut_paste(at, from, to) => with_paste_changed(sequence, at, from, to, "")
-    :make_paste_plain(at, from, to) =>
-      with_paste_changed(sequence, at, from, to, "{plainest}".repeat(to - from))
+    :cut_paste(at, from, to) => with_paste_changed(sequence, at, from, to, fills: false)
+    :make_paste_plain(at, from, to) => with_paste_changed(sequence, at, from, to, fills: true)
   }
 }
 
-fn replaced(sequence: [Key], at: Size, replacement: [Key]) -> List<Key> {
-  sequence[..at] + replacement + sequence[at + 1..]
+fn replaced(sequence: [Key], from: Size, to: Size, replacement: [Key]) -> List<Key> {
+  require from <= to <= sequence.size
+  claim if is_reduction(replacement, sequence[from..to]) { is_reduction(result, sequence) }
+
+  sequence[..from] + replacement + sequence[to..]
 }
 
-fn pasted_text(key: Key) -> Text? {
-  if key is :paste(text) { text } else { none }
+fn with_paste_typed(sequence: [Key], at: Size) -> List<Key>? {
+  claim if result is some(edited) { is_reduction(edited, sequence) }
+
+  :paste(text) = sequence[at] else return none
+  replaced(sequence, at, at + 1, try keys.typing(text))
 }
 
 // Makes one paste of the key at `at` and all the typing and pastes on either side of it.
 fn with_text_joined(sequence: [Key], at: Size) -> List<Key>? {
-  var from = at, to = at + 1, joined = ""
+  claim if result is some(edited) { is_reduction(edited, sequence) }
+
+  var from = at, to = at + 1, joined = List<Char>()
   while from > 0 and sequence[from - 1] is :char(_) | :paste(_) { from -= 1 }
   while to < sequence.size and sequence[to] is :char(_) | :paste(_) { to += 1 }
-  for key in sequence[from..to] {
-    if key is :char(c) { joined.push_char(c) } else { joined.add(try pasted_text(key)) }
+  stretch = sequence[from..to]
+  for index, key in stretch {
+    invariant joined.size <= presses(stretch[..index])
+    invariant every c in joined { may_type(stretch, c) }
+
+    match key {
+      :char(c) => joined.push(c)
+      :paste(text) => joined.append(text.char_list())
+      else => return none
+    }
   }
 
-  sequence[..from] + [:paste(try Pasted.of(joined))] + sequence[to..]
+  replaced(sequence, from, to, [try paste_of(joined)])
 }
 
-fn with_paste_changed(sequence: [Key], at: Size, from: Size, to: Size, middle: Str) -> List<Key>? {
-  var changed = ""
-  for index, c in (try pasted_text(sequence[at])).char_list() {
-    if index == from { changed.add(middle) }
-    if index < from or index >= to { changed.push_char(c) }
+// Takes some characters out of a paste. With `fills`, it puts as many plain ones in their place.
+fn with_paste_changed(sequence: [Key], at: Size, from: Size, to: Size, fills: Bool) -> List<Key>? {
+  require from <= to
+  claim if result is some(edited) { is_reduction(edited, sequence) }
+
+  :paste(text) = sequence[at] else return none
+  chars = text.char_list()
+  filling = List<Char>.filled(if fills { to - from } else { 0 }, plainest)
+  replaced(sequence, at, at + 1, [try paste_of(chars[..from] + filling + chars[to..])])
+}
+
+fn paste_of(chars: [Char]) -> Key? {
+  claim if result is some(key) {
+    key is :paste(_) and text_in(key) == chars and chars.size > 0
   }
 
-  replaced(sequence, at, [:paste(try Pasted.of(changed))])
+  var text = ""
+  for at, c in chars {
+    invariant text.chars.remaining() == chars[..at]
+
+    text.push_char(c)
+  }
+
+  :paste(try Pasted.of(text))
 }

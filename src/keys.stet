@@ -51,11 +51,34 @@ fn is_pasteable(text: Str) -> Bool {
   not text.is_empty() and text.bytes.all(byte => byte == '\n' or (byte >= 0x20 and byte != 0x7f))
 }
 
+// The characters that a key types or pastes. A special key has none.
+pub spec fn text_in(key: Key) -> [Char] {
+  match key {
+    :char(c) => [c]
+    :paste(text) => text.chars.remaining()
+    else => []
+  }
+}
+
+// How many keys it would take to enter a sequence by hand, with no pasting.
+pub spec fn presses(sequence: [Key]) -> Int { sequence.sum(key => max(text_in(key).size, 1)) }
+
+spec fn types_out(keys: [Key], chars: [Char]) -> Bool {
+  keys.size == chars.size and every at, c in chars {
+    if c == '\n' { keys[at] is :special(:enter) } else { keys[at] is :char(same) and same == c }
+  }
+}
+
 // Returns the keys that type this text. Returns none if it has a control character other than a
 // newline, which is typed as Enter.
 pub fn typing(text: Str) -> List<Key>? {
+  claim if result is some(typed) { types_out(typed, text.chars.remaining()) }
+
+  chars = text.char_list()
   var keys = List<Key>()
-  for c in text.chars {
+  for at, c in chars {
+    invariant types_out(keys, chars[..at])
+
     keys.push(if c == '\n' { :special(:enter) } else { :char(try Printable.of(c)) })
   }
 

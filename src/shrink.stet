@@ -36,10 +36,8 @@ pub fn shrink<E>(
     }
   }
 
-  // Each special key that's left is one of the original's, whole.
-  claim if succeeds {
-    every key in result.keys { original.has(key) or edits.is_plain(key) }
-  }
+  // It's no longer than the original, and no special key has been cut up or made up.
+  claim if succeeds { edits.is_reduction(result.keys, original) }
 
   match agreement(run_repeatedly(original, trials, run), failure) {
     :same => {}
@@ -53,6 +51,8 @@ pub fn shrink<E>(
   var seen = Set<List<Key>>()
   seen.add(original)
   while tried_since_success < to_try.size {
+    invariant edits.is_reduction(best, original)
+
     if next >= to_try.size { next = 0 }
     if edits.apply(best, to_try[next]) is some(candidate) and seen.add(candidate) {
       match agreement(run_repeatedly(candidate, trials, run), failure) {
