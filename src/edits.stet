@@ -22,8 +22,13 @@ pub type Edit =
 
 // Returns the edits to try, with the boldest first.
 pub fn all_for(sequence: [Key]) -> List<Edit> {
+  // Each key gets a chance to be left out.
+  claim every at in 0..sequence.size { result.has(:remove(at, at + 1)) }
+
   var edits: List<Edit> = stretches(sequence.size).map(((from, to)) => :remove(from, to))
   for at, key in sequence {
+    invariant every index in 0..sequence.size { edits.has(:remove(index, index + 1)) }
+
     edits.push(:make_plain(at))
     :paste(text) = key else continue
     size = text.char_count()
@@ -43,11 +48,19 @@ pub fn all_for(sequence: [Key]) -> List<Edit> {
 
 // Returns the whole of 0..size, then its halves, its quarters and so on, down to single items.
 fn stretches(size: Size) -> List<(Size, Size)> {
+  claim every at in 0..size { result.has((at, at + 1)) }
+
   var found = List<(Size, Size)>(), width = size
   while width > 0 {
+    invariant width > 0 or every at in 0..size { found.has((at, at + 1)) }
+
     is_exhaustive = size <= max_exhaustive_keys
     var from = 0
     while from + width <= size {
+      invariant if width == 1 {
+        every at in 0..min(from, size) { found.has((at, at + 1)) }
+      }
+
       found.push((from, from + width))
       from += if is_exhaustive { 1 } else { width }
     }
@@ -81,6 +94,7 @@ pub spec fn is_reduction(edited: [Key], sequence: [Key]) -> Bool {
 // Returns none if the edit doesn't apply, as when it would leave a paste empty.
 pub fn apply(sequence: [Key], change: Edit) -> List<Key>? {
   claim if result is some(edited) { is_reduction(edited, sequence) }
+  claim if change is :remove(from, to) { result == sequence[..from] + sequence[to..] }
 
   match change {
     :remove(from, to) => replaced(sequence, from, to, [])
