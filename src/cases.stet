@@ -35,6 +35,12 @@ fn group_name(failure: Failure) -> Text {
 pub fn save(folder: Path, case: Case) -> Text {
   claim never uses files except [io.make_folders, io.save_new]
 
+  // The file has the case's JSON, as one line.
+  claim before io.save_new(_, bytes) { bytes == json.encode(case).bytes + ['\n'] }
+  claim if succeeds {
+    io.save_new returned _ or io.save_new failed io.Error { reason: :exists, .. }
+  }
+
   text = json.encode(case)
   group: Path = "{folder}/{group_name(case.failure)}"
   file: Path = "{group}/{case.keys.size}-keys-{fnv.hash_64(text).hex(16)}.json"

@@ -20,6 +20,8 @@ pub fn Findings.new() -> Findings { Findings {} }
 
 pub fn Findings.hit_count(self) -> Int { @groups.values().sum(group => group.hits) }
 
+pub spec fn Findings.has_seen(self, failure: Failure) -> Bool { @groups.has(failure) }
+
 // Counts a hit, and returns whether to shrink it.
 pub fn Findings.note_hit(edit self, failure: Failure, sequence: [Key]) -> Bool {
   // A new kind of failure is never passed over.

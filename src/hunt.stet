@@ -44,6 +44,23 @@ type Hunt {
 
 // `run` runs a sequence once, on a fresh copy. If it's canceled, this returns what it has so far.
 pub fn hunt<E>(plan: Plan, run: concurrent fn([Key]) -> Run fails E) -> Report {
+  // What's saved is what the shrinker gave for that very failure, with the hunt's own command.
+  claim before cases.save(_, case) {
+    case.launch == plan.launch and any shrink.shrink(_, failure, trials, _) returned shrunk {
+      failure == case.failure
+        and trials == plan.trials
+        and shrunk.keys == case.keys
+        and shrunk.status == case.status
+    }
+  }
+
+  // So a case that's called shrunk has keys that failed in its way on every one of the repeats.
+  claim before cases.save(_, case) {
+    if case.status is :shrunk {
+      shrink.is_confirmed(case.keys, case.failure, plan.trials.repeats)
+    }
+  }
+
   var state = Hunt { plan }
   first = run([])
   if first.outcome is :quit {
@@ -78,16 +95,26 @@ fn Hunt.explore<E>(edit self, run: concurrent fn([Key]) -> Run fails E) {
   }
 }
 
-fn Hunt.learn<E>(edit self, sent: [Key], result: Run, run: concurrent fn([Key]) -> Run fails E) {
-  if result.outcome is :interrupted { return }
+fn Hunt.learn<E>(edit self, sent: [Key], ran: Run, run: concurrent fn([Key]) -> Run fails E) {
+  // What's shrunk is this run's keys, for this run's failure.
+  claim before shrink.shrink(original, failure, _, _) {
+    original == sent and ran.outcome == :failed(failure)
+  }
+
+  // The first failure of each kind is always saved.
+  claim if succeeds and ran.outcome is :failed(failure) and not (old @findings).has_seen(failure) {
+    any cases.save(_, case) returned _ { case.failure == failure }
+  }
+
+  if ran.outcome is :interrupted { return }
   @runs += 1
-  @corpus.record(sent, result.sightings)
-  :failed(failure) = result.outcome else return
+  @corpus.record(sent, ran.sightings)
+  :failed(failure) = ran.outcome else return
 
   // It froze before the key that it didn't read, and each visit there would cost the patience.
   if failure is :stuck and not sent.is_empty() { @corpus.retire(sent[..sent.size - 1]) }
   if not @findings.note_hit(failure, sent) { return }
-  print("Run {@runs}: {failure.describe()} after {result.describe_count()}")
+  print("Run {@runs}: {failure.describe()} after {ran.describe_count()}")
   @investigate(failure, sent, run)
 }
 

@@ -1,3 +1,4 @@
+import io
 import system { FakeDisk }
 import ./layout { Shape }
 import ./outcomes { Crash }
@@ -88,4 +89,48 @@ test "a program that fails before any key is one case with no keys" {
 
 test "a program that quits before any key can't be explored" {
   expect hunt(plan_for(1), _ => Run { outcome: :quit }) fails error.Error { .. }
+}
+
+const segfault = Failure.signal(Crash { number: 11 })
+
+// A program in which Enter is a fault once there's been a Tab, and otherwise a freeze. So leaving
+// out a key turns one failure into the other.
+fn two_bugs(sequence: [Key]) -> Run {
+  at = sequence.find(:special(:enter))
+    else return Run { outcome: :survived, keys_sent: sequence.size }
+  failure: Failure = if sequence[..at].has(:special(:tab)) { segfault } else { :spinning }
+  Run { outcome: :failed(failure), keys_sent: at + 1 }
+}
+
+test "each kind of failure is saved with its own keys" {
+  plan = plan_for(each(1..=3), max_runs: 200)
+  _ = hunt(plan, sequence => two_bugs(sequence))
+  expect cases.load_all("out").map(saved => saved.case) == [
+    Case {
+      failure: segfault,
+      status: :shrunk,
+      launch: plan.launch,
+      keys: [:special(:tab), :special(:enter)],
+    },
+    Case { failure: :spinning, status: :shrunk, launch: plan.launch, keys: [:special(:enter)] },
+  ]
+}
+
+test "a saved case's keys were really run as often as the plan says" with Tried = Sequences {} {
+  plan = Plan { ..plan_for(1, max_runs: 100), trials: Trials { repeats: 20, jobs: 4 } }
+  report = hunt(plan, sequence => {
+    Tried.add(sequence)
+    two_bugs(sequence)
+  })
+
+  tried = Tried.take_all()
+  expect report.saved.size == 2
+  for saved in report.saved {
+    expect tried.count(sequence => sequence == saved.case.keys) >= 20
+  }
+}
+
+test "a case that can't be saved fails the hunt" {
+  Fs.files["out"] = []
+  expect hunt(plan_for(1), sequence => two_bugs(sequence)) fails io.Error { .. }
 }

@@ -61,6 +61,9 @@ HuntOptions is cli.Cli {
 
 ReplayOptions is cli.Cli { program as "--program PROGRAM" }
 
+// Only a hunt saves a case, so its claims cover them all.
+claim never uses cases.save except [hunt.hunt]
+
 const default_runs = 1000
 const failure_code: u8 = 1
 const trouble_code: u8 = 2

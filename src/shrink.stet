@@ -14,7 +14,7 @@ pub data Trials { repeats: Repeats, jobs: Jobs }
 pub data Shrunk { keys: List<Key>, status: Status }
 
 // Whether this very sequence has been run that many times, and failed in that way every time.
-spec fn is_confirmed(sequence: [Key], failure: Failure, repeats: Int) -> Bool {
+pub spec fn is_confirmed(sequence: [Key], failure: Failure, repeats: Int) -> Bool {
   any run_repeatedly(sequence: tried) returned outcomes {
     tried == sequence
       and outcomes.size == repeats
