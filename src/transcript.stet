@@ -72,9 +72,16 @@ pub fn Transcript.note_output(edit self, output: [u8], now: MonotonicTime) {
   })
 
   if @output.size > max_bytes {
-    @overflow = @recent_report(now)
+    @overflow = @report_to_keep(now)
     @drop_pieces(@pieces.count(piece => piece.end <= max_bytes - tail_bytes))
   }
+}
+
+// A report that's past the patience may still go with the program's end. In a steady flood no piece
+// is that old, so there's no second search.
+fn Transcript.report_to_keep(self, now: MonotonicTime) -> Report? {
+  if @recent_report(now) is some(report) { return report }
+  if @pieces.any(piece => piece.at < now - @patience) { @final_report(now) } else { @overflow }
 }
 
 fn Transcript.drop_pieces(edit self, count: Size) {

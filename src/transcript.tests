@@ -102,3 +102,16 @@ test "a report outlasts a flood, but not the next key that's read" {
   transcript.note_read()
   expect transcript.final_report(start + 2s) is none
 }
+
+test "a flood after the patience doesn't end a report, or hide a newer one" {
+  start = Clock.monotonic()
+  var transcript = after_one_key(start)
+  transcript.note_output(panic_at(4), start + 1ms)
+  for _ in 0..70 { transcript.note_output("flood".repeat(14_000), start + 3s) }
+  expect transcript.recent_report(start + 3s) is none
+  expect transcript.final_report(start + 3s)?.site == "panic at ui.rs:4:1"
+
+  transcript.note_output(panic_at(5), start + 4s)
+  for _ in 0..40 { transcript.note_output("flood".repeat(14_000), start + 4s) }
+  expect transcript.recent_report(start + 4s)?.site == "panic at ui.rs:5:1"
+}
