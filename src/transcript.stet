@@ -27,6 +27,26 @@ pub type Transcript {
   sent_at: MonotonicTime = MonotonicTime.distant_past(),
   unread_at: MonotonicTime = MonotonicTime.distant_past(),
 }
+  // The pieces make up the whole output, and are in the order that they came.
+  claim @output.size == (@pieces.last()?.end else 0)
+  claim every index, piece in @pieces {
+    piece.start <= piece.end <= @output.size
+      and piece.start == if index == 0 { 0 } else { @pieces[index - 1].end }
+  }
+  claim every later in 0..@pieces.size {
+    every earlier in 0..later {
+      @pieces[earlier].at <= @pieces[later].at and @pieces[earlier].end <= @pieces[later].start
+    }
+  }
+
+spec fn Transcript.holds_the_same(self, other: Transcript) -> Bool {
+  @output == other.output and @pieces == other.pieces and @overflow == other.overflow
+}
+
+spec fn Transcript.holds_only_after(self, moment: MonotonicTime) -> Bool {
+  (every piece in @pieces { piece.at > moment })
+    and if @overflow is some(report) { report.printed_at > moment } else { true }
+}
 
 pub fn Transcript.new(patience: Duration) -> Transcript { Transcript { patience } }
 
@@ -34,19 +54,48 @@ pub fn Transcript.has_unread_key(self) -> Bool { @keys_read < @keys_sent }
 
 // `position` counts from 1, and includes any keys of the sequence that were skipped.
 pub fn Transcript.note_sent(edit self, position: Size, now: MonotonicTime) {
+  // Sending a key doesn't throw a report away.
+  claim @holds_the_same(old self)
+  claim @sent_at == now and @unread_at == now and @keys_sent == position
+
   @keys_sent = position
   @keys_ignored = 0
   @sent_at = now
   @unread_at = now
 }
 
-pub fn Transcript.note_unread(edit self, now: MonotonicTime) { @unread_at = now }
+pub fn Transcript.note_unread(edit self, now: MonotonicTime) {
+  claim identical(self, Transcript { ..old self, unread_at: now })
+
+  @unread_at = now
+}
 
 // The program is asleep, so any keys that it hasn't read didn't bring on what it prints next.
-pub fn Transcript.note_asleep(edit self) { @keys_ignored = @keys_sent - @keys_read }
+pub fn Transcript.note_asleep(edit self) {
+  claim identical(self, Transcript { ..old self, keys_ignored: @keys_ignored })
+
+  @keys_ignored = @keys_sent - @keys_read
+}
 
 // The program has read its keys, so it has recovered from all that it printed while they waited.
 pub fn Transcript.note_read(edit self) {
+  // Nothing that it has recovered from is left to make a quit look like a crash.
+  claim @holds_only_after(old @unread_at)
+
+  // All that it may have printed after the read is kept, with its time and its keys.
+  claim every index, piece in old @pieces {
+    if piece.at > old @unread_at {
+      @pieces.get(index - (old @pieces.size - @pieces.size)) is some(kept)
+        and kept.at == piece.at
+        and kept.keys_sent == piece.keys_sent
+        and @output[kept.start..] == (old @output)[piece.start..]
+    }
+  }
+
+  claim if old @overflow is some(report) and report.printed_at > old @unread_at {
+    @overflow == Report { ..report, keys_ignored: 0 }
+  }
+
   @keys_read = @keys_sent
   @keys_ignored = 0
   @drop_pieces(@pieces.count(piece => piece.at <= @unread_at))
@@ -61,6 +110,23 @@ pub fn Transcript.note_read(edit self) {
 }
 
 pub fn Transcript.note_output(edit self, output: [u8], now: MonotonicTime) {
+  require (@pieces.last()?.at else now) <= now  // A monotonic clock doesn't go back.
+
+  // Short of a flood, it adds to what's held and drops nothing.
+  claim if old @output.size + output.size <= max_bytes {
+    @output == old @output + output
+      and @overflow == old @overflow
+      and @pieces.last() is some(added)
+      and added.at == now
+      and added.keys_sent == @keys_sent
+      and @pieces == old @pieces + [added]
+  }
+
+  // What it has recovered from doesn't come back.
+  claim every moment: MonotonicTime {
+    if (old self).holds_only_after(moment) and now > moment { @holds_only_after(moment) }
+  }
+
   start = @output.size
   @output.extend(output)
   @pieces.push(Piece {
@@ -94,19 +160,51 @@ fn Transcript.drop_pieces(edit self, count: Size) {
   }
 }
 
+// Whether this report is in the output that's held, with the time and keys of its last piece.
+spec fn Transcript.holds(self, report: Report) -> Bool {
+  @overflow == report or any last in @pieces {
+    last.at == report.printed_at and last.keys_sent == report.keys_sent and any first in @pieces {
+      first.start <= last.end and reports.find_site(@output[first.start..last.end]) == report.site
+    }
+  }
+}
+
+// Whether there's a report in what's held of the output from this moment on.
+spec fn Transcript.has_report_since(self, since: MonotonicTime) -> Bool {
+  (@overflow is some(report) and report.printed_at >= since)
+    or (@pieces.first_where(piece => piece.at >= since) is some(first)
+      and reports.find_site(@output[first.start..]) is not none)
+}
+
 // Returns a report that the program may yet die of, since the patience hasn't run out on it.
 pub fn Transcript.recent_report(self, now: MonotonicTime) -> Report? {
+  claim if @has_report_since(now - @patience) { result is not none }
+  claim if result is some(report) { @holds(report) and report.printed_at >= now - @patience }
+
   @report_since(now - @patience)
 }
 
 // Returns the report that goes with the program's end. One that's older than the patience counts
 // only if no key has been sent since.
 pub fn Transcript.final_report(self, ended_at: MonotonicTime) -> Report? {
-  @report_since(min(ended_at - @patience, @sent_at))
+  claim if @has_report_since(min(ended_at - @patience, @sent_at)) { result is not none }
+
+  // Older output can't hide a report that came within the patience.
+  claim if @has_report_since(ended_at - @patience) { result is not none }
+
+  claim if result is some(report) {
+    @holds(report) and (report.printed_at >= ended_at - @patience or report.printed_at >= @sent_at)
+  }
+
+  if @sent_at < ended_at - @patience and @report_since(@sent_at) is some(report) { return report }
+  @recent_report(ended_at)
 }
 
 fn Transcript.report_since(self, since: MonotonicTime) -> Report? {
-  first = @pieces.count(piece => piece.at < since)
+  claim if @has_report_since(since) { result is not none }
+  claim if result is some(report) { @holds(report) and report.printed_at >= since }
+
+  first = @pieces.find_where(piece => piece.at >= since) else @pieces.size
   if @find_from(first) is some(report) { return report }
 
   // It may have begun earlier, or have been pushed out by what followed.

@@ -115,3 +115,14 @@ test "a flood after the patience doesn't end a report, or hide a newer one" {
   for _ in 0..40 { transcript.note_output("flood".repeat(14_000), start + 4s) }
   expect transcript.recent_report(start + 4s)?.site == "panic at ui.rs:5:1"
 }
+
+test "output from before the patience doesn't hide a report within it" {
+  start = Clock.monotonic()
+  var transcript = after_one_key(start)
+  transcript.note_output("\u{1b}[", start + 1ms)  // This would swallow the T below.
+  transcript.note_output(
+    "Traceback (most recent call last):\n  File \"a.py\", line 7\nOSError\n",
+    start + 3s,
+  )
+  expect transcript.final_report(start + 3s)?.site == "OSError at a.py:7"
+}
