@@ -10,7 +10,7 @@ import ./outcomes { Outcome }
 import ./pacing { Awaited, Habit, Look, Overdue }
 import ./processes
 import ./terminal { Terminal }
-import ./transcript { Report }
+import ./transcript { Report, Transcript }
 
 // A program waits a moment after Esc, to see whether it begins a longer key.
 const escape_pause = 60ms
@@ -61,6 +61,15 @@ type Session {
 data Wait { awaited: Awaited, sent: Size = 0, to_read: Size = 0, pause: Duration }
 
 pub fn run(launch: Launch, files: Fixture, sequence: [Key]) -> Run {
+  // A quit or a crash is always `judge`'s verdict, and anything else has waited for a slow exit.
+  claim if succeeds and result.outcome is :quit | :failed(:signal(_) | :exit(_)) {
+    any outcomes.judge returned judged { judged == result.outcome }
+  }
+
+  claim if succeeds and result.outcome is :survived | :failed(:spinning | :stuck) {
+    Session.wait_out_report returned none
+  }
+
   io.with_temp_folder(scratch => {
     files.copy_into(scratch)
     terminal = Terminal.start(launch, scratch)
@@ -107,6 +116,10 @@ fn Session.play(edit self, sequence: [Key]) -> (Outcome, Size) {
 
 // A program that seems to be running or frozen may be on its way out after a crash report.
 fn Session.confirm(edit self, seeming: Outcome) -> Outcome {
+  claim if succeeds and result is :survived | :failed(:spinning | :stuck) {
+    Session.wait_out_report returned none
+  }
+
   if seeming is :survived | :failed(:spinning | :stuck) {
     @wait_out_report() else seeming
   } else {
@@ -284,6 +297,23 @@ fn Session.sample(edit self) -> (processes.Activity, Bool) {
 
 // Returns none while the program is running.
 fn Session.verdict(edit self) -> Outcome? {
+  // It's judged by how it really ended, and by the report that the transcript says still counts.
+  claim before outcomes.judge(judged, site, crash_codes) {
+    crash_codes == (old self).launch.crash_codes
+      and last Terminal.ending returned some(ending)
+      and ending == judged
+      and last Transcript.final_report returned report
+      and (site is none) == (report is none)
+  }
+
+  claim if succeeds {
+    if result is some(outcome) {
+      last outcomes.judge returned judged and judged == outcome
+    } else {
+      last Terminal.ending returned none
+    }
+  }
+
   now = Clock.monotonic()
   ending = @terminal.ending() else {
     @alive_at = now
