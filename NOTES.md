@@ -41,8 +41,10 @@
 - If a report comes late, the keys that the program slept through aren't counted in "After N keys".
   Its case may still end with one, which keeps the run going until the report.
 - Shrinking ends when no single edit still fails, so a shorter way by other keys may exist.
-- A hit isn't shrunk if it has the keys of a case of its kind from this hunt, in order. Of a kind's
-  other hits, the first four are shrunk, and then the 8th, the 16th and so on.
+- A hit isn't shrunk if a shrunk case of its kind from this hunt explains it: the hit has the case's
+  keys in order, and ends with its last one. A case's paste stands for any paste of as many bytes or
+  more. Its `a` stands for any key if the case wouldn't otherwise explain the hit that it came from.
+  Of a kind's other hits, the first four are shrunk, and then the 8th, the 16th and so on.
 - A failure that doesn't repeat is saved unshrunk and marked so, unless its kind already has a case
   from this hunt.
 - `--time` is checked between rounds of 48 runs, so a round and its shrinking are finished first.
