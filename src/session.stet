@@ -72,13 +72,11 @@ pub fn run(launch: Launch, files: Fixture, sequence: [Key]) -> Run {
 
   io.with_temp_folder(scratch => {
     files.copy_into(scratch)
-    terminal = Terminal.start(launch, scratch)
-    var session = Session {
-      launch,
-      scratch_name: "{scratch}",
-      terminal,
-      alive_at: Clock.monotonic(),
-    }
+
+    // A program sees its folder by its real path, which $TMPDIR may not be.
+    scratch_name = io.real_path(scratch)
+    terminal = Terminal.start(launch, scratch, home: scratch_name)
+    var session = Session { launch, scratch_name, terminal, alive_at: Clock.monotonic() }
 
     (seeming, keys_sent) = session.play(sequence)
     outcome = session.confirm(seeming)

@@ -40,7 +40,7 @@ pub type Terminal {
   pub readonly reply_bytes: Int = 0,
 }
 
-fn start_options(launch: Launch, scratch: Path) -> exec.Start {
+fn start_options(launch: Launch, scratch: Path, home: Str) -> exec.Start {
   exec.Start {
     input: :terminal,
     output: :terminal,
@@ -51,8 +51,8 @@ fn start_options(launch: Launch, scratch: Path) -> exec.Start {
     group: :tree(0s),
     limits: [exec.ResourceLimit { resource: :core, soft: 0, hard: 0 }],
     env: [
-      exec.Variable { name: "HOME", value: "{scratch}" },
-      exec.Variable { name: "TMPDIR", value: "{scratch}" },
+      exec.Variable { name: "HOME", value: home },
+      exec.Variable { name: "TMPDIR", value: home },
     ],
     settings: [
       exec.EnvVar { name: "TERM", value: "xterm-256color" },
@@ -65,9 +65,9 @@ fn start_options(launch: Launch, scratch: Path) -> exec.Start {
   }
 }
 
-pub fn Terminal.start(launch: Launch, scratch: Path) -> Terminal {
+pub fn Terminal.start(launch: Launch, scratch: Path, home: Str) -> Terminal {
   command = exec.any_program(launch.program, launch.arguments)
-  child = match exec.start(command, start_options(launch, scratch)) {
+  child = match exec.start(command, start_options(launch, scratch, home)) {
     :started(started) => started
     :not_runnable => fail error.other("{launch.program} isn't a program")
     :failed(reason) => fail error.other("can't start {launch.program}: {reason}")

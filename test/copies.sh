@@ -1,0 +1,44 @@
+#!/bin/sh
+# What a real copy is given: its keys' bytes, its variables and its folder.
+set -eu
+. "$(dirname "$0")/common.sh"
+
+# Replays these keys on the script in the file app, and expects this exit code.
+replay() {
+  exit_code=$1
+  shift
+  printf '{"failure":{"kind":"stuck"},"status":"shrunk","launch":{%s},"keys":[%s]}' \
+    "\"program\":\"sh\",\"arguments\":[\"$PWD/app\"]" "$(keys_json "$@")" > case.json
+  expect_exit "$exit_code" "$PROGRAM" replay case.json
+}
+
+# Keys arrive whole, once and in order, even around a paste that the terminal has no room for.
+long=$(seq -s, 20000)
+printf 'x\033OA\033[200~%s\033[201~\033[15~\033\027\r' "$long" > expected
+cat > app <<END
+stty raw -echo; printf '\033[?1h\033[?2004h'
+head -c $(wc -c < expected) > "$PWD/received"
+END
+replay 0 x up "+$long" f5 escape ^w enter
+expect_line 'After 7 keys: quit normally'
+cmp expected received || fail 'the keys arrived as other bytes'
+
+# It gets the user's variables, except those that would lead it out of its folder or its terminal.
+cat > app <<'END'
+[ "$HOME" -ef . ] && [ "$TMPDIR" -ef . ] &&
+  echo "$TERM $ESCDELAY $MINE [$XDG_CONFIG_HOME$TMUX_PANE$LINES$COLUMNS] core $(ulimit -Hc)"
+END
+(export MINE=kept XDG_CONFIG_HOME=/real TMUX_PANE=1 LINES=5 COLUMNS=5 && replay 0)
+expect_line '| xterm-256color 25 kept [] core 0'
+
+# Its folder's name isn't a part of its failure, however the way to that folder is spelled.
+ln -s scratch link
+for TMPDIR in "$PWD/scratch" "$PWD/scratch/" "$PWD/link" scratch; do
+  for folder in '$HOME' '$(pwd -P)'; do
+    echo "echo \"thread 'main' panicked at $folder/ui.rs:4:5:\"; exit 101" > app
+    replay 1
+    expect_line 'After 0 keys: exit-101 (panic at ./ui.rs:4:5)'
+  done
+done
+
+expect_tidy
