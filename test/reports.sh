@@ -80,7 +80,11 @@ is_not_delayed() {
   [ $(($(date +%s) - started)) -lt 30 ] || echo 'a run waited with no report to wait for' >> wrong
 }
 
-for delay in sleep spin load discard join draw; do dies_after $delay & done
+for delay in sleep spin load discard join; do dies_after $delay & done
+
+# A program can't exit until its flood is taken in, which takes the tests' unoptimized build a
+# second of processor time. On a busy machine, that would carry it past the usual patience.
+(patience=10000 && dies_after draw) &
 for reading in key tty-key 'poll key'; do recovers_by "$reading" & done
 dies_awkwardly &
 outlasts_patience &
