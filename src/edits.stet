@@ -27,8 +27,6 @@ pub fn all_for(sequence: [Key]) -> List<Edit> {
 
   var edits: List<Edit> = stretches(sequence.size).map(((from, to)) => :remove(from, to))
   for at, key in sequence {
-    invariant every index in 0..sequence.size { edits.has(:remove(index, index + 1)) }
-
     edits.push(:make_plain(at))
     :paste(text) = key else continue
     size = text.char_count()
@@ -57,10 +55,6 @@ fn stretches(size: Size) -> List<(Size, Size)> {
     is_exhaustive = size <= max_exhaustive_keys
     var from = 0
     while from + width <= size {
-      invariant if width == 1 {
-        every at in 0..min(from, size) { found.has((at, at + 1)) }
-      }
-
       found.push((from, from + width))
       from += if is_exhaustive { 1 } else { width }
     }

@@ -74,11 +74,8 @@ spec fn types_out(keys: [Key], chars: [Char]) -> Bool {
 pub fn typing(text: Str) -> List<Key>? {
   claim if result is some(typed) { types_out(typed, text.chars.remaining()) }
 
-  chars = text.char_list()
   var keys = List<Key>()
-  for at, c in chars {
-    invariant types_out(keys, chars[..at])
-
+  for c in text.char_list() {
     keys.push(if c == '\n' { :special(:enter) } else { :char(try Printable.of(c)) })
   }
 
