@@ -51,19 +51,19 @@ fn sanitizer(lines: [Str]) -> Text? {
   if summary.contains(" leaked in ") { none } else { summary.trim() }
 }
 
+const c_extensions: List<Text> = ["c", "cc", "cpp", "cxx", "h", "hh", "hpp", "hxx"]
+
 // GCC's sanitizer prints only "file:line:column: runtime error: what", with no summary.
 fn undefined_behavior(lines: [Str]) -> Text? {
   for line in lines {
     (before, some(_)) = line.cut_text(": runtime error: ") else continue
     place = before.words().last() else continue
-    if ends_with_line_number(place) { return "undefined behavior at {place}" }
+    if c_extensions.any(extension => place.contains(".{extension}:")) {
+      return "undefined behavior at {place}"
+    }
   }
 
   none
-}
-
-fn ends_with_line_number(place: Str) -> Bool {
-  place.cut_last(':').1 is some(number) and number.parse_digits(10) is not none
 }
 
 // A Python exception's name, and the innermost frame of its traceback.
@@ -168,15 +168,16 @@ fn node(lines: [Str]) -> Text? {
 
   // Only an Error has frames. Any other value comes below its place, the source line, and a caret
   // if that line is short enough.
-  caret = above.find_last_where(line => line.trim().starts_with("^")) else above.size
-  places = above[..caret].filter_map(line => thrown_at(line))
-  "uncaught error at {try places.last()}"
+  caret = above.find_last_where(line => line.has('^') and line.replace("^", "").is_blank())
+  places = above[..(caret else above.size)].filter_map(line => thrown_at(line))
+  is_sure = caret is not none or above.any(line => line.contains(" --trace-uncaught "))
+  "uncaught error at {try places.last_where(place => is_sure or place.contains("js:"))}"
 }
 
 // Returns the "/app/ui.js:3" that ends this line, without what was on the screen before it.
 fn thrown_at(line: Str) -> Text? {
   word = try line.words().last()
-  if not ends_with_line_number(word) { return none }
+  if (try word.cut_last(':').1).parse_digits(10) is none { return none }
   for start in ["node:", "file://", "[eval]", "/"] {
     if word.cut_text(start).1 is some(rest) { return "{start}{rest}" }
   }

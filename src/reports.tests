@@ -140,6 +140,12 @@ test "what's printed on the way out of a normal quit isn't a report" {
   expect site_in(["SUMMARY: AddressSanitizer: 24 byte(s) leaked in 1 allocation(s)."]) is none
 }
 
+test "a banner, or an interpreter's message about its user's script, isn't a report" {
+  help = each("", "^X Exit")
+  expect site_in(["Serving http://localhost:3000", help, "", "Node.js v22.1.0"]) is none
+  expect site_in(["sum.calc:3:1: runtime error: division by zero"]) is none
+}
+
 table Fragment | text: Str {
   newline      | "\r\n"
   escape       | "\u{1b}["
