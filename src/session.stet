@@ -70,6 +70,8 @@ pub fn run(launch: Launch, files: Fixture, sequence: [Key]) -> Run {
     Session.wait_out_report returned none
   }
 
+  claim never uses outcomes.judge except [Session.verdict]
+
   io.with_temp_folder(scratch => {
     files.copy_into(scratch)
 

@@ -43,6 +43,10 @@ spec fn Transcript.holds_the_same(self, other: Transcript) -> Bool {
   @output == other.output and @pieces == other.pieces and @overflow == other.overflow
 }
 
+spec fn Transcript.has_the_same_times(self, other: Transcript) -> Bool {
+  @patience == other.patience and @sent_at == other.sent_at and @unread_at == other.unread_at
+}
+
 spec fn Transcript.holds_only_after(self, moment: MonotonicTime) -> Bool {
   (every piece in @pieces { piece.at > moment })
     and if @overflow is some(report) { report.printed_at > moment } else { true }
@@ -96,6 +100,8 @@ pub fn Transcript.note_read(edit self) {
     @overflow == Report { ..report, keys_ignored: 0 }
   }
 
+  claim @has_the_same_times(old self)
+
   @keys_read = @keys_sent
   @keys_ignored = 0
   @drop_pieces(@pieces.count(piece => piece.at <= @unread_at))
@@ -126,6 +132,8 @@ pub fn Transcript.note_output(edit self, output: [u8], now: MonotonicTime) {
   claim every moment: MonotonicTime {
     if (old self).holds_only_after(moment) and now > moment { @holds_only_after(moment) }
   }
+
+  claim @has_the_same_times(old self)
 
   start = @output.size
   @output.extend(output)
