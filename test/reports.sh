@@ -3,20 +3,8 @@
 # verdict may depend only on how it ends, how soon, and whether it read another key first.
 set -eu
 . "$(dirname "$0")/common.sh"
-cc -w -pthread -o steps "$tests/steps.c"
+. "$tests/steps.sh"
 place='(ValueError at app.py:7)'
-patience=2000
-
-# Replays the keys in the second argument on a program that takes the steps in the first, and
-# expects the verdict in the third. Several of these run at once, and each notes a wrong answer.
-check() {
-  case_file=$(mktemp ./case.XXXXXX)
-  printf '{"failure":{"kind":"stuck"},"status":"shrunk","launch":{%s,%s,%s},"keys":[%s]}' \
-    "\"program\":\"$PWD/steps\"" "\"arguments\":[$(printf '"%s"\n' $1 | paste -sd, -)]" \
-    "\"patience_ms\":$patience" "$(keys_json $2)" > "$case_file"
-  verdict=$("$PROGRAM" replay "$case_file" 2>&1 | grep -E '^(After |crashkeys: )') || true
-  [ "$verdict" = "After $3" ] || echo "[$1] with [$2]: $verdict, and not After $3" >> wrong
-}
 
 # Whatever it does on its way out, and whatever is sent, it's judged as if it had ended at once.
 dies_after() {
@@ -91,5 +79,5 @@ outlasts_patience &
 is_not_delayed &
 wait
 
-[ ! -e wrong ] || fail "$(wc -l < wrong) of $(ls case.* | wc -l) were wrong: $(sort wrong)"
+expect_none_wrong
 expect_tidy
