@@ -52,6 +52,7 @@ static void take(const char *step) {
   STEP("tty-key") read_file("/dev/tty");
   STEP("query") { printf("\033[6n"); read_file("/dev/tty"); }
   STEP("poll") poll(&input, 1, -1);
+  STEP("flush") tcflush(0, TCIFLUSH);
   STEP("key-thread") start_reader(0);
   STEP("socket-thread") { socketpair(AF_UNIX, SOCK_STREAM, 0, pair); start_reader(pair[0]); }
   STEP("heading") printf("Traceback (most recent call last):\n");
@@ -67,7 +68,7 @@ static void take(const char *step) {
   STEP("sleep") nap(moment_ms);
   STEP("spin") for (long end = now_ms() + moment_ms; now_ms() < end;) {}
   STEP("load") for (int i = 0; i < 10; i++) { read_file("/dev/zero"); nap(moment_ms / 10); }
-  STEP("discard") { take("load"); tcflush(0, TCIFLUSH); take("load"); }
+  STEP("discard") { take("load"); take("flush"); take("load"); }
   STEP("join") { take("socket-thread"); nap(moment_ms); }
   STEP("draw") for (int i = 0; i < 10; i++) { printf("\r%0250000d", i); nap(moment_ms / 10); }
   else { printf("no step is named %s\n", step); exit(2); }

@@ -1,0 +1,15 @@
+#!/bin/sh
+# Tells programs that have frozen from healthy ones that look like them.
+set -eu
+. "$(dirname "$0")/common.sh"
+. "$tests/steps.sh"
+
+# This takes over half of the patience.
+work='spin spin spin spin spin spin'
+
+# It throws away the rest of a paste, so the wait for that to be read takes all of the patience.
+check "key $work flush poll key quit" '+xab q' '2 keys: quit normally' &
+
+wait
+expect_none_wrong
+expect_tidy
