@@ -54,7 +54,8 @@ pub fn is_ready(awaited: Awaited, habit: Habit, look: Look) -> Bool {
 // - `sent`: the bytes that the program had to read, and `unread`: those still in its input.
 // - `was_busy`: it was running at most of the looks.
 // - `is_drawing`: it printed something in the second half of the wait.
-pub data Overdue { sent: Size, unread: Size, was_busy: Bool, is_drawing: Bool }
+// - `has_rested`: it was at rest at some look within the last patience.
+pub data Overdue { sent: Size, unread: Size, was_busy: Bool, is_drawing: Bool, has_rested: Bool }
 
 // Returns none if the program is slow, or busy by nature, but hasn't frozen.
 pub fn freeze(habit: Habit, overdue: Overdue) -> Failure? {
@@ -62,6 +63,9 @@ pub fn freeze(habit: Habit, overdue: Overdue) -> Failure? {
 
   // A program that takes its keys is never frozen while it's idle or drawing.
   claim if overdue.unread == 0 and (overdue.is_drawing or not overdue.was_busy) { result is none }
+
+  // Nor is it frozen unless it has gone the whole patience without a rest.
+  claim if overdue.unread == 0 and overdue.has_rested { result is none }
 
   // One that leaves a whole key unread always is.
   claim if overdue.unread >= overdue.sent > 0 { result is not none }

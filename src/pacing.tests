@@ -25,14 +25,14 @@ test "a program that naps before it sets up its screen isn't sent keys yet" {
 }
 
 test "an unread key is a freeze, unless it's being read slowly" {
-  ignored = Overdue { sent: 3, unread: 3, was_busy: false, is_drawing: false }
+  ignored = Overdue { sent: 3, unread: 3, was_busy: false, is_drawing: false, has_rested: true }
   expect freeze(:rests, ignored) == :stuck
   expect freeze(:never_rests, Overdue { ..ignored, was_busy: true, is_drawing: true }) == :spinning
   expect freeze(:rests, Overdue { ..ignored, unread: 2 }) is none
 }
 
 test "silent spinning is a freeze only in a program that used to rest" {
-  spinning = Overdue { sent: 1, unread: 0, was_busy: true, is_drawing: false }
+  spinning = Overdue { sent: 1, unread: 0, was_busy: true, is_drawing: false, has_rested: false }
   expect freeze(:rests, spinning) == :spinning
   expect freeze(each(Habit.unknown, Habit.never_rests), spinning) is none
 }

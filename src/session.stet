@@ -222,7 +222,7 @@ type Watched = ready | ended(Outcome) | overdue(Overdue)
 fn Session.watch(edit self, wait: Wait) -> Watched {
   started = Clock.monotonic()
   var read_goal = @bytes_read + wait.to_read, replies = @terminal.reply_bytes
-  var printed = @terminal.bytes_printed, last_output = started
+  var printed = @terminal.bytes_printed, last_output = started, last_rest = started
   var looks = 0, busy_looks = 0, nap = 100us, has_checked_input = false
   loop {
     @terminal.wait_for_output(nap)
@@ -234,6 +234,7 @@ fn Session.watch(edit self, wait: Wait) -> Watched {
     now = Clock.monotonic()
     has_new_output = @terminal.bytes_printed > printed
     if has_new_output { last_output = now }
+    if is_at_rest { last_rest = now }
     printed = @terminal.bytes_printed
 
     // A program that floods its terminal is mostly asleep, waiting for room to write.
@@ -274,6 +275,7 @@ fn Session.watch(edit self, wait: Wait) -> Watched {
         unread: @terminal.count_unread(),
         was_busy: busy_looks * 2 > looks,
         is_drawing: look.quiet_for < patience / 2,
+        has_rested: now - last_rest < patience,
       })
     }
   }
