@@ -57,6 +57,8 @@ pub fn is_ready(awaited: Awaited, habit: Habit, look: Look) -> Bool {
 // - `has_rested`: it was at rest at some look within the last patience.
 pub data Overdue { sent: Size, unread: Size, was_busy: Bool, is_drawing: Bool, has_rested: Bool }
 
+pub fn Overdue.stayed_busy(self) -> Bool { @was_busy and not @has_rested }
+
 // Returns none if the program is slow, or busy by nature, but hasn't frozen.
 pub fn freeze(habit: Habit, overdue: Overdue) -> Failure? {
   claim result is none | :spinning | :stuck
@@ -76,5 +78,9 @@ pub fn freeze(habit: Habit, overdue: Overdue) -> Failure? {
     return if overdue.was_busy { :spinning } else { :stuck }
   }
 
-  if habit is :rests and overdue.was_busy and not overdue.is_drawing { :spinning } else { none }
+  if habit is :rests and overdue.stayed_busy() and not overdue.is_drawing {
+    :spinning
+  } else {
+    none
+  }
 }

@@ -209,7 +209,7 @@ fn Session.settle(edit self, first: Wait) -> Outcome? {
 
     if pacing.freeze(@habit, overdue) is some(failure) { return :failed(failure) }
     if overdue.unread == 0 {
-      if overdue.was_busy { @habit = :never_rests }
+      if overdue.stayed_busy() { @habit = :never_rests }
       return none
     }
 
@@ -269,13 +269,16 @@ fn Session.watch(edit self, wait: Wait) -> Watched {
 
     patience = @launch.patience()
       * if wait.awaited is :start and is_line_mode { start_factor } else { 1 }
-    if look.waited >= wait.pause + patience {
+
+    // Work that began partway through the wait gets a whole patience too.
+    has_rested = now - last_rest < patience
+    if look.waited >= wait.pause + patience and (is_at_rest or not has_rested) {
       return :overdue(Overdue {
         sent: wait.sent,
         unread: @terminal.count_unread(),
         was_busy: busy_looks * 2 > looks,
         is_drawing: look.quiet_for < patience / 2,
-        has_rested: now - last_rest < patience,
+        has_rested,
       })
     }
   }

@@ -9,6 +9,8 @@ work='spin spin spin spin spin spin'
 
 # It throws away the rest of a paste, so the wait for that to be read takes all of the patience.
 check "key $work flush poll key quit" '+xab q' '2 keys: quit normally' &
+check "key flush 900 $work poll key quit" '+xab q' '2 keys: quit normally' &
+check "key flush 900 $work $work $work $work quit" '+xab q' '1 key: freeze-spinning' &
 
 wait
 expect_none_wrong
