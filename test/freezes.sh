@@ -12,6 +12,9 @@ check "key $work flush poll key quit" '+xab q' '2 keys: quit normally' &
 check "key flush 900 $work poll key quit" '+xab q' '2 keys: quit normally' &
 check "key flush 900 $work $work $work $work quit" '+xab q' '1 key: freeze-spinning' &
 
+# The terminal's answer to a query isn't a key, so leaving it unread isn't a freeze.
+check 'ask 9000' '' '0 keys: still running' &
+
 wait
 expect_none_wrong
 expect_tidy

@@ -50,7 +50,8 @@ static void take(const char *step) {
   STEP("key-mode") tcsetattr(0, TCSANOW, &key_mode);
   STEP("key") read_byte(0);
   STEP("tty-key") read_file("/dev/tty");
-  STEP("query") { printf("\033[6n"); read_file("/dev/tty"); }
+  STEP("ask") printf("\033[6n");
+  STEP("query") { take("ask"); read_file("/dev/tty"); }
   STEP("poll") poll(&input, 1, -1);
   STEP("flush") tcflush(0, TCIFLUSH);
   STEP("key-thread") start_reader(0);
