@@ -14,6 +14,19 @@ check "key flush 900 $work $work $work $work quit" '+xab q' '1 key: freeze-spinn
 
 # The terminal's answer to a query isn't a key, so leaving it unread isn't a freeze.
 check 'ask 9000' '' '0 keys: still running' &
+check ask-each-frame '' '0 keys: still running' &
+for key in a up +pasted; do
+  check ask-each-frame "$key" '1 key: still running' &
+
+  # Wherever the answers fall, the verdict goes by whether the key was read.
+  for asks in ask 'ask sleep ask' 'ask sleep key'; do
+    check "tty-key $asks 9000" "$key" '1 key: still running' &
+    check "$asks 9000" "$key" '1 key: freeze-stuck' &
+  done
+
+  check 'poll ask 9000' "$key" '1 key: freeze-stuck' &
+done
+check 'line-mode poll ask 9000' enter '1 key: freeze-stuck' &
 
 wait
 expect_none_wrong

@@ -40,6 +40,15 @@ static void read_file(const char *path) {
   close(file);
 }
 
+// Each frame reads what has come, and asks where the cursor is. So an answer is always waiting.
+static void ask_each_frame(void) {
+  struct pollfd input = {0, POLLIN};
+  for (;; nap(16)) {
+    if (poll(&input, 1, 0) > 0) read_file("/dev/tty");
+    printf("\033[6n");
+  }
+}
+
 #define STEP(name) else if (strcmp(step, name) == 0)
 
 static void take(const char *step) {
@@ -51,6 +60,7 @@ static void take(const char *step) {
   STEP("key") read_byte(0);
   STEP("tty-key") read_file("/dev/tty");
   STEP("ask") printf("\033[6n");
+  STEP("ask-each-frame") ask_each_frame();
   STEP("query") { take("ask"); read_file("/dev/tty"); }
   STEP("poll") poll(&input, 1, -1);
   STEP("flush") tcflush(0, TCIFLUSH);
