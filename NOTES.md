@@ -26,6 +26,7 @@
   at least 60 ms after Esc, and 40 ms after the last key.
 - A program has five times the patience to leave line mode or ask for a line. One that never sleeps
   costs one patience in each run, and is then sent a key every 20 ms.
+- The terminal answers queries, such as where the cursor is. Leaving an answer unread isn't a freeze.
 - Ctrl-S isn't sent while the terminal would take it as "stop output". A program that suspends
   itself is continued.
 - A copy's HOME and TMPDIR are its scratch folder, TERM is xterm-256color and ESCDELAY is 25. It gets

@@ -23,6 +23,7 @@ const max_chunks = 16
 const unread_mark = FileTime.from_seconds(0)
 
 // - `unsent`: input that the terminal has had no room for yet.
+// - `late_replies`: the answers to its queries that were sent after the last key.
 // - `has_backlog`: keys may be waiting even after a read, as those of a paste may.
 // - `shows_reads`: whether its access time can be relied on.
 // - `bytes_printed`, `reply_bytes`: totals of its output, and of the answers to its queries.
@@ -32,6 +33,7 @@ pub type Terminal {
   device: Path?,
   shows_reads: Bool,
   unsent: List<u8> = [],
+  late_replies: List<u8> = [],
   has_backlog: Bool = false,
   pub readonly pid: Int,
   pub readonly screen: tui.Pane,
@@ -119,6 +121,7 @@ pub fn Terminal.send(edit self, bytes: [u8], position: Size, is_paste: Bool) {
   @has_backlog = is_paste or @transcript.has_unread_key()
   if not @transcript.has_unread_key() { @mark_unread() }
   @transcript.note_sent(position, Clock.monotonic())
+  @late_replies.clear()
   @unsent.extend(bytes)
   @write_unsent()
 }
@@ -150,6 +153,7 @@ fn Terminal.write_unsent(edit self) {
 fn Terminal.show(edit self, output: [u8]) {
   replies = @screen.push(output)
   @unsent.extend(replies)
+  @late_replies.extend(replies)
   @reply_bytes += replies.size
   @bytes_printed += output.size
   @transcript.note_output(output, Clock.monotonic())
@@ -180,9 +184,10 @@ pub fn Terminal.wait_for_output(edit self, limit: Duration) {
   }
 }
 
-// Returns how much input the program hasn't read. There's no call that just asks, so this reads it
-// from the program's side and sends it again. A program that's in the middle of a key might miss
-// the rest meanwhile, so call it only when the program has had time to finish.
+// Returns how much the program has left to read, up to the end of its last key. There's no call
+// that just asks, so this reads the input from the program's side and sends it again. A program
+// that's in the middle of a key might miss the rest meanwhile, so call it only when the program has
+// had time to finish.
 pub fn Terminal.count_unread(edit self) -> Size {
   device = @device else return 0
   side = match Exec.open_stream(device, :reads) {
@@ -196,9 +201,15 @@ pub fn Terminal.count_unread(edit self) -> Size {
   while Net.read_some(side, edit unread, chunk_bytes) is :ok(count) and count > 0 {}
   if not unread.is_empty() { @mark_unread() }
   @unsent = unread + @unsent
-  unread_size = @unsent.size
+  unread_size = size_before(@late_replies, @unsent)
   @write_unsent()
   unread_size
+}
+
+// Returns how much of the input comes before these replies. The first of them may have been read.
+// In line mode they don't show in the input at all, since they don't end a line.
+fn size_before(replies: [u8], input: [u8]) -> Size {
+  if replies.ends_with(input) { 0 } else { (input.strip_suffix(replies) else input).size }
 }
 
 // Continues a program that has suspended itself, as a user would with `fg`.
