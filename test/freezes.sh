@@ -28,6 +28,10 @@ for key in a up +pasted; do
 done
 check 'line-mode poll ask 9000' enter '1 key: freeze-stuck' &
 
+# Reading a file looks like reading keys, so F5 is sent while most of the paste is waiting.
+slowly='key 600 key 600 key 600 key 600 key 600 key 600'
+check "key file $slowly key quit" '+abcdefg f5' '2 keys: quit normally' &
+
 wait
 expect_none_wrong
 expect_tidy

@@ -59,6 +59,7 @@ static void take(const char *step) {
   STEP("key-mode") tcsetattr(0, TCSANOW, &key_mode);
   STEP("key") read_byte(0);
   STEP("tty-key") read_file("/dev/tty");
+  STEP("file") read_file("/dev/zero");
   STEP("ask") printf("\033[6n");
   STEP("ask-each-frame") ask_each_frame();
   STEP("query") { take("ask"); read_file("/dev/tty"); }
