@@ -52,10 +52,18 @@ pub fn is_ready(awaited: Awaited, habit: Habit, look: Look) -> Bool {
 
 // What was seen over a wait that used up all of the patience.
 // - `sent`: the bytes that the program had to read, and `unread`: those still in its input.
+// - `has_read_some`: it was seen to read, though perhaps only keys that were sent before those.
 // - `was_busy`: it was running at most of the looks.
 // - `is_drawing`: it printed something in the second half of the wait.
 // - `has_rested`: it was at rest at some look within the last patience.
-pub data Overdue { sent: Size, unread: Size, was_busy: Bool, is_drawing: Bool, has_rested: Bool }
+pub data Overdue {
+  sent: Size,
+  unread: Size,
+  has_read_some: Bool = false,
+  was_busy: Bool,
+  is_drawing: Bool,
+  has_rested: Bool,
+}
 
 pub fn Overdue.stayed_busy(self) -> Bool { @was_busy and not @has_rested }
 
@@ -69,8 +77,11 @@ pub fn freeze(habit: Habit, overdue: Overdue) -> Failure? {
   // Nor is it frozen unless it has gone the whole patience without a rest.
   claim if overdue.unread == 0 and overdue.has_rested { result is none }
 
-  // One that leaves a whole key unread always is.
-  claim if overdue.unread >= overdue.sent > 0 { result is not none }
+  // One that's still working through its keys isn't frozen, however many are waiting.
+  claim if overdue.unread > 0 and overdue.has_read_some { result is none }
+
+  // One that leaves a whole key unread, and reads nothing else, always is.
+  claim if overdue.unread >= overdue.sent > 0 and not overdue.has_read_some { result is not none }
 
   if overdue.unread > 0 {
     // It's working through a long paste.

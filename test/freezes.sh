@@ -31,6 +31,11 @@ check 'line-mode poll ask 9000' enter '1 key: freeze-stuck' &
 # Reading a file looks like reading keys, so F5 is sent while most of the paste is waiting.
 slowly='key 600 key 600 key 600 key 600 key 600 key 600'
 check "key file $slowly key quit" '+abcdefg f5' '2 keys: quit normally' &
+check "key file $slowly 9000" '+abcdefg f5' '2 keys: freeze-stuck' &
+
+# In line mode, a pause after the first line of a paste is enough for that.
+lines=$(printf '%s\\n' $(seq 11)) by_line=$(printf 'tty-key log 300 %.0s' $(seq 10))
+check "line-mode tty-key 700 $by_line tty-key quit" "+$lines enter" '2 keys: quit normally' &
 
 wait
 expect_none_wrong

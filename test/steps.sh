@@ -10,7 +10,7 @@ check() {
     "\"program\":\"$PWD/steps\"" "\"arguments\":[$(printf '"%s"\n' $1 | paste -sd, -)]" \
     "\"patience_ms\":$patience" "$(keys_json $2)" > "$case_file"
   verdict=$("$PROGRAM" replay "$case_file" 2>&1 | grep -E '^(After |crashkeys: )') || true
-  [ "$verdict" = "After $3" ] || echo "[$1] with [$2]: $verdict, and not After $3" >> wrong
+  [ "$verdict" = "After $3" ] || printf '%s\n' "[$1] with [$2]: $verdict, and not After $3" >> wrong
 }
 
 expect_none_wrong() {
