@@ -85,7 +85,7 @@ pub fn freeze(habit: Habit, overdue: Overdue) -> Failure? {
 
   if overdue.unread > 0 {
     // It's working through a long paste.
-    if overdue.unread < overdue.sent { return none }
+    if overdue.unread < overdue.sent or overdue.has_read_some { return none }
     return if overdue.was_busy { :spinning } else { :stuck }
   }
 

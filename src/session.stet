@@ -221,6 +221,7 @@ type Watched = ready | ended(Outcome) | overdue(Overdue)
 
 fn Session.watch(edit self, wait: Wait) -> Watched {
   started = Clock.monotonic()
+  reads_before = @terminal.reads_seen
   var read_goal = @bytes_read + wait.to_read, replies = @terminal.reply_bytes
   var printed = @terminal.bytes_printed, last_output = started, last_rest = started
   var looks = 0, busy_looks = 0, nap = 100us, has_checked_input = false
@@ -276,6 +277,7 @@ fn Session.watch(edit self, wait: Wait) -> Watched {
       return :overdue(Overdue {
         sent: wait.sent,
         unread: @terminal.count_unread(),
+        has_read_some: @terminal.reads_seen > reads_before,
         was_busy: busy_looks * 2 > looks,
         is_drawing: look.quiet_for < patience / 2,
         has_rested,

@@ -27,6 +27,7 @@ const unread_mark = FileTime.from_seconds(0)
 // - `has_backlog`: keys may be waiting even after a read, as those of a paste may.
 // - `shows_reads`: whether its access time can be relied on.
 // - `bytes_printed`, `reply_bytes`: totals of its output, and of the answers to its queries.
+// - `reads_seen`: how many looks have found that it had read more of its keys.
 pub type Terminal {
   child: exec.Child,
   master: net.ConnId,
@@ -40,6 +41,7 @@ pub type Terminal {
   pub transcript: Transcript,
   pub readonly bytes_printed: Int = 0,
   pub readonly reply_bytes: Int = 0,
+  pub readonly reads_seen: Int = 0,
 }
 
 fn start_options(launch: Launch, scratch: Path, home: Str) -> exec.Start {
@@ -137,6 +139,7 @@ pub fn Terminal.check_reading(edit self) {
   details = file_details.metadata(device, false) else fail error.other("a terminal has vanished")
   if details.accessed != unread_mark {
     @transcript.note_read()
+    @reads_seen += 1
     if @has_backlog { @mark_unread() }
   }
 
