@@ -37,6 +37,12 @@ check "key file $slowly 9000" '+abcdefg f5' '2 keys: freeze-stuck' &
 lines=$(printf '%s\\n' $(seq 11)) by_line=$(printf 'tty-key log 300 %.0s' $(seq 10))
 check "line-mode tty-key 700 $by_line tty-key quit" "+$lines enter" '2 keys: quit normally' &
 
+# A child that's been stopped isn't busy, and the next key doesn't wait for it.
+for child in traced-child stopped-job; do
+  check "key $child key quit" 'x q' '2 keys: quit normally' &
+  check "key $child key-thread 1500 quit" 'x a' '2 keys: still running' &
+done
+
 wait
 expect_none_wrong
 expect_tidy

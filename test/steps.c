@@ -2,9 +2,11 @@
 #include <fcntl.h>
 #include <poll.h>
 #include <pthread.h>
+#include <signal.h>
 #include <stdio.h>
 #include <stdlib.h>
 #include <string.h>
+#include <sys/ptrace.h>
 #include <sys/socket.h>
 #include <termios.h>
 #include <time.h>
@@ -49,6 +51,15 @@ static void ask_each_frame(void) {
   }
 }
 
+// Leaves a child stopped, as a debugger does at a breakpoint, or a shell does with a job.
+static void stop_child(int is_traced) {
+  if (fork() != 0) return;
+  if (is_traced) ptrace(PTRACE_TRACEME, 0, 0, 0);
+  else setpgid(0, 0);
+  raise(SIGSTOP);
+  _exit(0);
+}
+
 #define STEP(name) else if (strcmp(step, name) == 0)
 
 static void take(const char *step) {
@@ -67,6 +78,8 @@ static void take(const char *step) {
   STEP("flush") tcflush(0, TCIFLUSH);
   STEP("key-thread") start_reader(0);
   STEP("socket-thread") { socketpair(AF_UNIX, SOCK_STREAM, 0, pair); start_reader(pair[0]); }
+  STEP("traced-child") stop_child(1);
+  STEP("stopped-job") stop_child(0);
   STEP("heading") printf("Traceback (most recent call last):\n");
   STEP("place") printf("  File \"app.py\", line 7, in main\nValueError: bad\n");
   STEP("report") { take("heading"); take("place"); }
