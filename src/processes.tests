@@ -42,6 +42,17 @@ test "a suspended program is noticed" {
   expect sample(10).is_suspended
 }
 
+test "a child keeps the program from rest only if it's working, or is about to be continued" {
+  state = each("R", "D", "S", "T", "t", "Z", "X")
+  group = each(10, 11)
+  add_thread(10, 10, "S (sleeping)", children: "11 ")
+  add_thread(11, 11, state)
+  put("/proc/10/stat", "10 (app) S 9 10 10 34823 10 4194304")
+  put("/proc/11/stat", "11 (job) {state} 10 {group} 10 34823 10 4194304")
+  expect sample(10).is_busy == (state is "R" | "D")
+  expect sample(10).is_suspended == (state == "T" and group == 10)
+}
+
 test "a status that lacks its counts is an error" {
   add_thread(10, 10, "S (sleeping)")
   put(
