@@ -6,6 +6,8 @@ import system
 import unix
 
 // - `is_busy`: some thread is running, or a process came or went as it was looked at.
+// - `is_suspended`: something in the program's own process group is stopped. A shell's stopped job
+//   or a debugger's subject is only asleep.
 // - `switches`: how often the threads have left the processor. If two samples agree on this and
 //   neither is busy, all the threads were asleep at once.
 // - `bytes_read`: from any file, and not just the terminal.
@@ -28,7 +30,7 @@ pub fn check_available() {
 pub fn sample(pid: Int) -> Activity {
   var activity = Activity {}, waiting: List<Int> = [pid]
   while waiting.pop() is some(next) {
-    is_alive = activity.add_process(next, edit waiting) catch io.Error(e) {
+    is_alive = activity.add_process(next, pid, edit waiting) catch io.Error(e) {
       // Reading about a process that has just gone fails with ESRCH, which has no reason here.
       if e.reason is not :missing | :other { fail e }
       activity.is_busy = true
@@ -43,7 +45,7 @@ pub fn sample(pid: Int) -> Activity {
 }
 
 // Returns false if the process has exited, and is only waiting for its parent.
-fn Activity.add_process(edit self, pid: Int, edit children: List<Int>) -> Bool {
+fn Activity.add_process(edit self, pid: Int, program: Int, edit children: List<Int>) -> Bool {
   var is_alive = false
   for thread in io.list_names("/proc/{pid}/task") {
     folder: Path = "/proc/{pid}/task/{thread}"
@@ -52,7 +54,8 @@ fn Activity.add_process(edit self, pid: Int, edit children: List<Int>) -> Bool {
     add_count(edit @switches, status, "nonvoluntary_ctxt_switches")
     match field(status, "State").first() {
       'Z' | 'X' => continue
-      'T' => @is_suspended = true
+      'T' => if process_group(pid) == process_group(program) { @is_suspended = true }
+      't' => {}
       'S' => if is_terminal_read(io.read("{folder}/wchan")) { @is_reading_terminal = true }
       else => @is_busy = true
     }
@@ -88,11 +91,18 @@ fn add_count(edit total: Size, file: [u8], name: Str) {
 // Returns the number of the pseudo-terminal that controls a process, as in /dev/pts/7. Returns none
 // if the process has none, as when it has exited.
 pub fn terminal_number(pid: Int) -> Int? {
+  device = try stat_field(pid, 4)
+  if device == 0 { none } else { (device & 0xff) | ((device >> 12) & 0xf_ff00) }
+}
+
+fn process_group(pid: Int) -> Int? { stat_field(pid, 2) }
+
+// Returns none if the process has gone.
+fn stat_field(pid: Int, index: Size) -> Int? {
   stat = io.read("/proc/{pid}/stat") catch io.Error { reason: :missing | :other, .. } {
     return none
   }
 
   // The fields follow the program's name, which is in parentheses and may have any bytes in it.
-  device = try (try (try stat.cut_last(')').1).words().get(4)).to_int()
-  if device == 0 { none } else { (device & 0xff) | ((device >> 12) & 0xf_ff00) }
+  (try (try stat.cut_last(')').1).words().get(index)).to_int()
 }
