@@ -74,6 +74,7 @@ for delay in sleep spin load discard join; do dies_after $delay & done
 # second of processor time. On a busy machine, that would carry it past the usual patience.
 (patience=10000 && dies_after draw) &
 for reading in key tty-key 'poll key'; do recovers_by "$reading" & done
+check 'key file sleep key sleep report sleep key key cancel' '+abc q' '2 keys: quit normally' &
 dies_awkwardly &
 outlasts_patience &
 is_not_delayed &
