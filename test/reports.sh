@@ -51,6 +51,17 @@ recovers_by() {
   check "key report $1 cancel" 'x ^c' '2 keys: quit normally'
 }
 
+# However far it has got through the keys that are waiting, and whatever was sent behind them, only
+# a read after the report ends it.
+falls_behind() {
+  for later in q up +pasted; do
+    for before in 'sleep key' 'sleep key sleep key'; do
+      check "key file $before sleep report sleep key cancel" "+abcd $later" '2 keys: quit normally'
+      check "key file $before sleep report sleep cancel" "+abcd $later" "2 keys: exit-1 $place"
+    done
+  done
+}
+
 # The patience counts from the report, and a program that outlasts it gets no special treatment.
 outlasts_patience() {
   check 'key report 3000 cancel' x '1 key: still running'
@@ -74,7 +85,7 @@ for delay in sleep spin load discard join; do dies_after $delay & done
 # second of processor time. On a busy machine, that would carry it past the usual patience.
 (patience=10000 && dies_after draw) &
 for reading in key tty-key 'poll key'; do recovers_by "$reading" & done
-check 'key file sleep key sleep report sleep key key cancel' '+abc q' '2 keys: quit normally' &
+falls_behind &
 dies_awkwardly &
 outlasts_patience &
 is_not_delayed &
