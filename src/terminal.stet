@@ -120,7 +120,7 @@ pub fn Terminal.shows_read_of(self, bytes: [u8]) -> Bool {
 // Sends the bytes of the key at this position. They go in one write, unless they're more than the
 // terminal holds.
 pub fn Terminal.send(edit self, bytes: [u8], position: Size, is_paste: Bool) {
-  @has_backlog = is_paste or @transcript.has_unread_key()
+  if is_paste or @transcript.has_unread_key() { @has_backlog = true }
   if not @transcript.has_unread_key() { @mark_unread() }
   @transcript.note_sent(position, Clock.monotonic())
   @late_replies.clear()
