@@ -122,6 +122,22 @@ test "other languages' reports give their places" {
     == "uncaught error at pick (/app/ui.js:2:9)"
 }
 
+test "a fault in C code that Go calls is a report" {
+  expect site_in([
+    "> SIGSEGV: segmentation violation",
+    "PC=0x4abdc0 m=0 sigcode=1 addr=0x0",
+    "signal arrived during cgo execution",
+    "",
+    "goroutine 1 gp=0x34222f2001e0 m=0 mp=0x5a1480 [syscall]:",
+    "runtime.cgocall(0x4abde0, 0x34222f253ee8)",
+    "\t/go/src/runtime/cgocall.go:167 +0x4b fp=0x34222f253ec0 sp=0x34222f253e88 pc=0x47b5ab",
+    "main._Cfunc_draw()",
+    "\t_cgo_gotypes.go:58 +0x3a fp=0x34222f253ee8 sp=0x34222f253ec0 pc=0x4abada",
+    "main.main()",
+    "\t/app/ui.go:11 +0xd0 fp=0x34222f253f48 sp=0x34222f253ee8 pc=0x4abcb0",
+  ]) == "panic at /app/ui.go:11"
+}
+
 test "the C library's and the sanitizers' reports are known" {
   expect site_in(["Name: ui: ui.c:12: pick: Assertion `at < size' failed."])
     == "assertion at ui.c:12"
