@@ -34,3 +34,13 @@ keys_json() {
     esac
   done | paste -sd, -
 }
+
+# Sends Enter to this program with this argument, and expects a verdict that matches this pattern.
+expect_verdict() {
+  printf '{"failure":{"kind":"stuck"},"status":"shrunk","launch":{%s},"keys":[%s]}' \
+    "\"program\":\"$1\",\"arguments\":[\"$2\"],\"pause_ms\":300,\"patience_ms\":10000" \
+    "$(keys_json enter enter)" > case.json
+  [ "$3" = 'quit normally' ] && exit_code=0 || exit_code=1
+  expect_exit $exit_code "$PROGRAM" replay case.json
+  sed -n 's/^After [^:]*: //p' out | grep -qx -- "$3" || fail "expected $3 in: $(cat out)"
+}

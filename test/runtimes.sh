@@ -14,16 +14,6 @@ python=$(python3 -c 'import sys; print(sys.executable)')
 node=$(node -p process.execPath)
 here=$(pwd -P)
 
-# Sends Enter to this program with this argument, and expects a verdict that matches this pattern.
-expect_verdict() {
-  printf '{"failure":{"kind":"stuck"},"status":"shrunk","launch":{%s},"keys":[%s]}' \
-    "\"program\":\"$1\",\"arguments\":[\"$2\"],\"pause_ms\":300,\"patience_ms\":10000" \
-    "$(keys_json enter enter)" > case.json
-  [ "$3" = 'quit normally' ] && exit_code=0 || exit_code=1
-  expect_exit $exit_code "$PROGRAM" replay case.json
-  sed -n 's/^After [^:]*: //p' out | grep -qx -- "$3" || fail "expected $3 in: $(cat out)"
-}
-
 # Each of these runs its code once it has read a line.
 in_python() {
   cat > app.py <<END

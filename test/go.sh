@@ -1,0 +1,42 @@
+#!/bin/sh
+# Ends a real Go program in each way that its runtime reports.
+set -eu
+. "$(dirname "$0")/common.sh"
+
+if ! go version > /dev/null 2>&1; then
+  echo 'this needs Go' > "$SKIP_FILE"
+  exit 0
+fi
+
+here=$(pwd -P)
+cat > app.go <<'END'
+package main
+// #include <signal.h>
+// void fault(void) { *(volatile int *)0 = 1; }
+import "C"
+import ("fmt"; "os"; "strconv"; "time")
+func main() {
+  fmt.Print("> ")
+  fmt.Scanln()
+  switch how := os.Args[1]; how {
+  case "panic": panic(how)
+  case "index": _ = os.Args[9]
+  case "fault": C.fault()
+  default: signal, _ := strconv.Atoi(how); C.raise(C.int(signal))
+  }
+  time.Sleep(time.Second)
+  os.Exit(2)
+}
+END
+GOCACHE="$here/cache" go build -o app app.go
+
+expect_verdict "$here/app" panic "exit-2 (panic at $here/app.go:10)"
+expect_verdict "$here/app" index "exit-2 (panic at $here/app.go:11)"
+expect_verdict "$here/app" fault "exit-2 (panic at $here/app.go:12)"
+
+# A signal that's a crash in any other program is one here, and a request to stop isn't.
+for signal in 4 5 6 7 8 11 31; do
+  expect_verdict "$here/app" $signal "exit-2 (panic at $here/app.go:13)"
+done
+for signal in 0 1 2 3 15; do expect_verdict "$here/app" $signal 'quit normally'; done
+expect_tidy
