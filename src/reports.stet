@@ -145,10 +145,19 @@ fn rust(lines: [Str]) -> Text? {
   none
 }
 
+// Go catches these signals, even in C code, and exits with a report that has no panic in it.
+const go_faults: List<Text> = ["ILL", "TRAP", "ABRT", "BUS", "FPE", "SEGV", "SYS"]
+
+fn is_go_heading(line: Str) -> Bool {
+  line.contains("panic: ")
+    or line.contains("fatal error: ")
+    or (line.contains("SIG") and go_faults.any(name => line.contains("SIG{name}: ")))
+}
+
 fn go(lines: [Str]) -> Text? {
-  (_, below) = try (after(lines, "panic: ") else after(lines, "fatal error: "))
-  (_, stack) = try after(below, "goroutine ")
-  frames = stack.filter(line => line.contains(".go:"))
+  heading = try lines.find_where(line => is_go_heading(line))
+  (_, stack) = try after(lines[heading + 1..], "goroutine ")
+  frames = stack.filter(line => line.contains(".go:") and not line.contains("_cgo_gotypes.go:"))
   frame = try (frames.first_where(line => not line.contains("runtime/")) else frames.first())
   "panic at {try frame.words().first()}"
 }
