@@ -40,6 +40,7 @@ in_python 'try: int("x")
 except* ValueError: raise' "exit-1 (ValueError at $here/app.py:6)"
 in_python 'raise BaseExceptionGroup("all", [KeyboardInterrupt()])' 'quit normally'
 in_python 'sys.exit("nothing was chosen")' 'quit normally'
+in_python 'import atexit; atexit.register(lambda: 1 / 0); sys.exit(1)' 'quit normally'
 
 for value in "'bad'" null '{ code: 7 }'; do
   in_node "throw $value" "exit-1 (uncaught error at $here/app.cjs:2)"
