@@ -71,6 +71,18 @@ test "of a group and a plain traceback, the later one counts" {
     == "KeyError at /lib/asyncio/taskgroups.py:145"
 }
 
+test "tracebacks that Python ignores change nothing, wherever they come" {
+  plain: List<Str> = ["Traceback (most recent call last):", `  File "ui.py", line 9`, "OSError"]
+  other: List<Str> = ["Traceback (most recent call last):", `  File "db.py", line 1`, "KeyError"]
+  link: List<Str> = ["", "During handling of the above exception, another exception occurred:", ""]
+  task: List<Str> = ["Task exception was never retrieved", "future: <Task finished>"]
+  cleanup: List<Str> = ["> Exception ignored in: <function Db.__del__ at 0x7f36>"]
+  ignored = each(cleanup + other, cleanup + ["BrokenPipeError"], task + other + link + other)
+  expect site_in(ignored) is none
+  expect site_in(each(plain + ignored, ignored + plain, plain + ignored + ignored))
+    == "OSError at ui.py:9"
+}
+
 test "a value that Node throws gives its place, whatever it is and whatever is on the screen" {
   screen = each("", "Name: abc")
   value = each("bad", "null", "at least 7", "can't reach http://example.com:80")

@@ -40,7 +40,15 @@ in_python 'try: int("x")
 except* ValueError: raise' "exit-1 (ValueError at $here/app.py:6)"
 in_python 'raise BaseExceptionGroup("all", [KeyboardInterrupt()])' 'quit normally'
 in_python 'sys.exit("nothing was chosen")' 'quit normally'
-in_python 'import atexit; atexit.register(lambda: 1 / 0); sys.exit(1)' 'quit normally'
+
+# An exception that Python only mentions on its way out changes no verdict.
+for ignored in 'import atexit; atexit.register(lambda: 1 / 0)' \
+  'kept = type("Kept", (), {"__del__": lambda _: 1 / 0})()' \
+  'loop = asyncio.new_event_loop(); kept = loop.create_task(pick()); loop.run_until_complete(asyncio.wait([kept]))'; do
+  in_python "$ignored; sys.exit(1)" 'quit normally'
+  in_python "$ignored; [][1]" "exit-1 (IndexError at $here/app.py:6)"
+  in_python "$ignored; raise ExceptionGroup('all', [KeyError(1)])" "exit-1 (KeyError at $here/app.py:6)"
+done
 
 for value in "'bad'" null '{ code: 7 }'; do
   in_node "throw $value" "exit-1 (uncaught error at $here/app.cjs:2)"
