@@ -33,7 +33,8 @@
   the user's other variables, except XDG_*, TMUX*, LINES and COLUMNS, and writes no core file.
 - A crash report counts until the program reads another key, or more of a paste. Throwing a key away
   isn't reading it. Once the patience is over, just sending a key also ends it. A sanitizer's report
-  of leaks and Python's KeyboardInterrupt aren't crash reports.
+  of leaks and Python's KeyboardInterrupt aren't crash reports. Nor is an exception that Python says
+  was "ignored" or "never retrieved".
 - A Python exception group goes by its first member that isn't a KeyboardInterrupt or a SystemExit,
   and isn't a crash report if it has no other. A value that Node throws goes by where it was thrown.
 - While a report counts, the run's end waits out the patience, even if the program is asking for a

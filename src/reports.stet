@@ -66,6 +66,8 @@ fn undefined_behavior(lines: [Str]) -> Text? {
   none
 }
 
+const traceback_heading = "Traceback (most recent call last):"
+
 // A Python exception's name, and the innermost frame of its traceback.
 data Raised { exception: Text, place: Text? }
 
@@ -74,16 +76,34 @@ fn Raised.site(self) -> Text {
 }
 
 // With chained exceptions, the last one is what ended the program. That may be a group.
-fn python(lines: [Str]) -> Text? {
+fn python(all_lines: [Str]) -> Text? {
+  lines = before_ignored(all_lines)
   group = lines.find_last_where(line => line.starts_with("  +-+---------------- 1 "))
   raised = last_traceback(lines[(group else 0)..]) else return exception_group(lines, try group)
   if raised.exception == "KeyboardInterrupt" { none } else { raised.site() }
 }
 
+// Leaves off the tracebacks at the end that Python only mentions, such as a destructor's or a
+// forgotten task's. They have no part in how the program ends.
+fn before_ignored(lines: [Str]) -> [Str] {
+  var end = lines.size
+  for at, line in lines {
+    if not line.contains(traceback_heading) or behind_margin(line) is not none { continue }
+    above = lines[..at].last_items(2)
+    is_chained = above.any(lead => lead.contains(" above exception"))
+    if is_chained { continue }
+    is_ignored = (above.last() else "").contains("Exception ignored ")
+      or above.any(lead => lead.ends_with(" exception was never retrieved"))
+    end = if is_ignored { min(end, at) } else { lines.size }
+  }
+
+  lines[..end]
+}
+
 // This passes over the tracebacks in a group, whose frames are behind a margin.
 fn last_traceback(lines: [Str]) -> Raised? {
   for at, heading in reverse lines {
-    if not heading.contains("Traceback (most recent call last):") { continue }
+    if not heading.contains(traceback_heading) { continue }
     below = lines[at + 1..]
     if behind_margin(try below.first()) is not none { continue }
     end = try below.find_where(line => not line.starts_with(" "))
