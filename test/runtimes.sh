@@ -33,7 +33,6 @@ in_node() {
 }
 
 in_python '[][1]' "exit-1 (IndexError at $here/app.py:6)"
-in_python 'rows =' "exit-1 (SyntaxError at $here/app.py:6)"
 in_python 'asyncio.run(group(pick()))' "exit-1 (ValueError at $here/app.py:2)"
 in_python 'asyncio.run(group(group(pick())))' "exit-1 (ValueError at $here/app.py:2)"
 in_python 'raise ExceptionGroup("all", [KeyError(1)])' "exit-1 (KeyError at $here/app.py:6)"
@@ -41,6 +40,14 @@ in_python 'try: int("x")
 except* ValueError: raise' "exit-1 (ValueError at $here/app.py:6)"
 in_python 'raise BaseExceptionGroup("all", [KeyboardInterrupt()])' 'quit normally'
 in_python 'sys.exit("nothing was chosen")' 'quit normally'
+
+# A main file that doesn't compile has no traceback, and may have no caret.
+for mistake in 'rows =' 'rows = (' 'rows = "' 'return'; do
+  in_python "$mistake" "exit-1 (SyntaxError at $here/app.py:6)"
+done
+in_python '  rows = 1' "exit-1 (IndentationError at $here/app.py:6)"
+in_python "$(printf 'if 1:\n\ta = 1\n        b = 2')" "exit-1 (TabError at $here/app.py:8)"
+in_python 'sys.exit("SyntaxError: in your query")' 'quit normally'
 
 # An exception that Python only mentions on its way out changes no verdict.
 for ignored in 'import atexit; atexit.register(lambda: 1 / 0)' \
