@@ -14,6 +14,7 @@ pub fn find_site(output: [u8]) -> Text? {
     else node(lines)
     else c_library(lines)
     else undefined_behavior(lines)
+    else python_syntax(lines)
 }
 
 type Scanning = text | after_escape | in_sequence
@@ -147,6 +148,17 @@ fn exception_group(lines: [Str], start: Size) -> Text? {
 fn without_margins(lines: [Str]) -> List<Str> { lines.filter_map(line => behind_margin(line)) }
 
 fn behind_margin(line: Str) -> Str? { line.trim_start().strip_prefix("| ") }
+
+const syntax_errors: List<Text> = ["SyntaxError: ", "IndentationError: ", "TabError: "]
+
+// A main file that doesn't compile gets no heading: only its place, a source line and a caret. A
+// place such as <stdin> is what the user typed at Python's prompt.
+fn python_syntax(lines: [Str]) -> Text? {
+  end = try lines.find_last_where(line => syntax_errors.any(name => line.starts_with(name)))
+  place = try last_frame(lines[..end].last_items(3))
+  if place.starts_with("<") { return none }
+  Raised { exception: exception_name(lines[end]), place }.site()
+}
 
 fn rust(lines: [Str]) -> Text? {
   var is_in_message = false
