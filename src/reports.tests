@@ -150,6 +150,11 @@ test "a fault in C code that Go calls is a report" {
   ]) == "panic at /app/ui.go:11"
 }
 
+test "a space in a path doesn't lose the line" {
+  expect site_in(["panic: 7", "goroutine 1 [running]:", "main.main()", "\t/my app/ui.go:31 +0x1d"])
+    == "panic at /my app/ui.go:31"
+}
+
 test "the C library's and the sanitizers' reports are known" {
   expect site_in(["Name: ui: ui.c:12: pick: Assertion `at < size' failed."])
     == "assertion at ui.c:12"
