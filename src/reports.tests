@@ -155,6 +155,30 @@ test "a space in a path doesn't lose the line" {
     == "panic at /my app/ui.go:31"
 }
 
+table Reporter | template: Str {
+  in_python    | "Traceback (most recent call last):\n  File \"PATH.py\", line LINE, in f\nOSError"
+  in_rust      | "thread 'main' panicked at PATH.rs:LINE:5:"
+  in_go        | "panic: 7\n\ngoroutine 1 [running]:\nmain.f()\n\tPATH.go:LINE +0x1d"
+  in_java      | "Exception in thread \"main\" java.lang.Error\n\tat Ui.f(Ui.java:LINE)"
+  node_error   | "\nPATH.js:LINE\n  at = f()\n  ^\n\nError\n    at f (PATH.js:LINE:9)\n\nNode.js v22"
+  node_bundle  | "\nPATH.js:LINE\nf()\n\n\nError\n    at f (PATH.js:LINE:9000)\n\nNode.js v22"
+  node_value   | "\nPATH.js:LINE\n  throw it\n  ^\nbad\n\nNode.js v22"
+  assertion    | "ui: PATH.c:LINE: f: Assertion `at < size' failed."
+  address      | "\nSUMMARY: AddressSanitizer: SEGV PATH.c:LINE in f"
+  overflow     | "\u{1b}[1mPATH.c:LINE:5:\u{1b}[1m\u{1b}[31m runtime error: \u{1b}[0moverflow"
+}
+
+fn Reporter.site(self, path: Str, line: Int, screen: Str = "") -> Text? {
+  site_in([screen + @template.replace("PATH", path).replace("LINE", "{line}")])
+}
+
+test "crashes on different lines are of different kinds, whatever their file is called" {
+  reporter = each(Reporter.all)
+  path = each("/app/ui", "/my app/ui", "/app/my ui", "/app (2)/é", "/app/runtime/ui")
+  expect reporter.site(path, 31) is not none
+  expect reporter.site(path, 31) != reporter.site(path, 32)
+}
+
 test "the C library's and the sanitizers' reports are known" {
   expect site_in(["Name: ui: ui.c:12: pick: Assertion `at < size' failed."])
     == "assertion at ui.c:12"
