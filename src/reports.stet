@@ -191,7 +191,12 @@ fn go(lines: [Str]) -> Text? {
   (_, stack) = try after(lines[heading + 1..], "goroutine ")
   frames = stack.filter(line => line.contains(".go:") and not line.contains("_cgo_gotypes.go:"))
   frame = try (frames.first_where(line => not line.contains("runtime/")) else frames.first())
-  "panic at {try frame.words().first()}"
+  "panic at {try go_place(frame)}"
+}
+
+fn go_place(line: Str) -> Text? {
+  (file, rest) = line.cut_text(".go:")
+  "{file.trim()}.go:{(try rest).cut(' ').0}"
 }
 
 fn java(lines: [Str]) -> Text? {
@@ -205,11 +210,14 @@ fn java(lines: [Str]) -> Text? {
 // Node's version ends its report, but a program may print that too, so it isn't enough.
 fn node(lines: [Str]) -> Text? {
   above = lines[..try lines.find_last_where(line => line.starts_with("Node.js v"))]
-  if first_frame(above) is some(frame) { return "uncaught error {frame}" }
 
-  // Only an Error has frames. Any other value comes below its place, the source line, and a caret
-  // if that line is short enough.
+  // A report begins with its place, the source line, and a caret if that line is short enough.
   caret = above.find_last_where(line => line.has('^') and line.replace("^", "").is_blank())
+  start =
+    caret else above.find_last_where(line => not is_frame(line) and thrown_at(line) is not none)
+  if first_frame(above[(start else 0)..]) is some(frame) { return "uncaught error {frame}" }
+
+  // Only an Error has frames.
   places = above[..(caret else above.size)].filter_map(line => thrown_at(line))
   is_sure = caret is not none or above.any(line => line.contains(" --trace-uncaught "))
   "uncaught error at {try places.last_where(place => is_sure or place.contains("js:"))}"
@@ -219,8 +227,12 @@ fn node(lines: [Str]) -> Text? {
 fn thrown_at(line: Str) -> Text? {
   word = try line.words().last()
   if (try word.cut_last(':').1).parse_digits(10) is none { return none }
-  for start in ["node:", "file://", "[eval]", "/"] {
-    if word.cut_text(start).1 is some(rest) { return "{start}{rest}" }
+
+  // The last word is only a part of it if the file's name has a space.
+  for text in [word, line] {
+    for start in ["node:", "file://", "[eval]", "/"] {
+      if text.cut_text(start).1 is some(rest) { return "{start}{rest}" }
+    }
   }
 
   none
