@@ -68,4 +68,7 @@ in_node 'console.log("\nNode.js " + process.version); process.exit(1)' 'quit nor
 echo 'int getchar(void); int main(void) { return getchar() + 2147483647; }' > app.c
 cc -fsanitize=undefined -fno-sanitize-recover -o app app.c
 expect_verdict "$here/app" '' 'exit-1 (.*undefined.behavior.* app.c:1:[0-9]*.*)'
+echo 'long write(int, char *, long); int main(void) { return (int)write(1, "> abc", 5) + 2147483647; }' > app.c
+cc -fsanitize=undefined -fno-sanitize-recover -o app app.c
+expect_verdict "$here/app" '' 'exit-1 (.*undefined.behavior.* app.c:1:[0-9]*.*)'
 expect_tidy
