@@ -179,6 +179,12 @@ test "crashes on different lines are of different kinds, whatever their file is 
   expect reporter.site(path, 31) != reporter.site(path, 32)
 }
 
+test "what's on the screen is no part of a place" {
+  reporter = each(Reporter.all)
+  screen = each("> abc", "\u{1b}[1mabc", "3/12", "Meet\n  at noon\n", "    at 12:30", " ^\n")
+  expect reporter.site("/app/ui", 31, screen) == reporter.site("/app/ui", 31)
+}
+
 test "the C library's and the sanitizers' reports are known" {
   expect site_in(["Name: ui: ui.c:12: pick: Assertion `at < size' failed."])
     == "assertion at ui.c:12"
