@@ -13,7 +13,7 @@ pub fn find_site(output: [u8]) -> Text? {
     else java(lines)
     else node(lines)
     else c_library(lines)
-    else undefined_behavior(lines)
+    else undefined_behavior(lines, output)
     else python_syntax(lines)
 }
 
@@ -55,16 +55,23 @@ fn sanitizer(lines: [Str]) -> Text? {
 const c_extensions: List<Text> = ["c", "cc", "cpp", "cxx", "h", "hh", "hpp", "hxx"]
 
 // GCC's sanitizer prints only "file:line:column: runtime error: what", with no summary.
-fn undefined_behavior(lines: [Str]) -> Text? {
+fn undefined_behavior(lines: [Str], output: [u8]) -> Text? {
   for line in lines {
     (before, some(_)) = line.cut_text(": runtime error: ") else continue
     place = before.words().last() else continue
     if c_extensions.any(extension => place.contains(".{extension}:")) {
-      return "undefined behavior at {place}"
+      return "undefined behavior at {bold_end(place, output) else place}"
     }
   }
 
   none
+}
+
+// That place runs on from whatever was on the screen, and only its style shows where it begins.
+fn bold_end(place: Str, output: [u8]) -> Str? {
+  end = try output.find_bytes(":\u{1b}[1m\u{1b}[31m runtime error: ")
+  bold = try (try output[..end].cut_last(0x1b).1).strip_prefix("[1m")
+  if place.bytes.ends_with(bold) { place.last_bytes(bold.size) } else { none }
 }
 
 const traceback_heading = "Traceback (most recent call last):"
