@@ -63,6 +63,7 @@ for value in "'bad'" null '{ code: 7 }'; do
 done
 in_node 'fs.readFile("missing", error => { throw error })' "exit-1 (uncaught error at $here/app.cjs:2)"
 in_node 'null.x' "exit-1 (uncaught error at .*$here/app.cjs:2:6))"
+in_node 'fs.readFileSync("missing")' "exit-1 (uncaught error at .* from .*$here/app.cjs:2:4))"
 in_node 'console.log("\nNode.js " + process.version); process.exit(1)' 'quit normally'
 
 echo 'int getchar(void); int main(void) { return getchar() + 2147483647; }' > app.c
