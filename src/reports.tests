@@ -179,6 +179,68 @@ test "crashes on different lines are of different kinds, whatever their file is 
   expect reporter.site(path, 31) != reporter.site(path, 32)
 }
 
+const failures_in_libraries: List<Text> = [
+  """
+    Traceback (most recent call last):
+      File "/app/ui.py", line OUTER, in main
+      File "/app/ui.py", line CALL, in pick
+      File "/usr/lib/python3.11/random.py", line 373, in choice
+    IndexError: Cannot choose from an empty sequence
+    """,
+  """
+    Traceback (most recent call last):
+      File "/usr/bin/ui", line OUTER, in main
+      File "/usr/lib/python3/dist-packages/ui.py", line CALL, in pick
+      File "<frozen os>", line 679, in __getitem__
+    KeyError: 'EDITOR'
+    """,
+  """
+    panic: strings: negative Repeat count
+
+    goroutine 1 [running]:
+    strings.Repeat(0x4a0, 0x1)
+    \t/usr/local/go/src/strings/strings.go:628 +0x585
+    example.com/app/runtime.(*List).Draw(...)
+    \t/app/runtime/ui.go:CALL
+    main.main()
+    \t/app/main.go:OUTER +0x1d
+    """,
+  """
+    Exception in thread "main" java.lang.IndexOutOfBoundsException: Index 1
+    \tat java.base/jdk.internal.util.Preconditions.outOfBounds(Preconditions.java:64)
+    \tat java.base/java.util.ArrayList.get(ArrayList.java:427)
+    \tat Ui.pick(Ui.java:CALL)
+    \tat Ui.main(Ui.java:OUTER)
+    """,
+  """
+    SyntaxError: Unexpected end of JSON input
+        at JSON.parse (<anonymous>)
+        at pick (/app/ui.js:CALL:9)
+        at main (/app/ui.js:OUTER:9)
+        at node:internal/main/run_main_module:36:49
+
+    Node.js v22.1.0
+    """,
+  """
+    ==41==ERROR: AddressSanitizer: SEGV on unknown address 0x000000000063
+        #0 0x7f1210985ad8 in __strlen_evex ../sysdeps/x86_64/multiarch/strlen-evex.S:79
+        #1 0x7f1210a4a6ac in __interceptor_strlen ../../src/libsanitizer/interceptors.inc:387
+        #2 0x55c45218e4OUTER in pick /app/ui.c:CALL
+        #3 0x55c45218e0e0 in main /app/ui.c:OUTER
+
+    SUMMARY: AddressSanitizer: SEGV ../sysdeps/x86_64/multiarch/strlen-evex.S:79 in __strlen_evex
+    """,
+]
+
+test "a failure in a standard library goes by the call to it, and not by the way there" {
+  report = each(failures_in_libraries)
+  [first, other_call, other_way] = [(11, 21), (12, 21), (11, 22)].map(((call, outer)) => {
+    site_in([report.replace("CALL", "{call}").replace("OUTER", "{outer}")])
+  }) else panic("there are three")
+
+  expect first != other_call and first == other_way
+}
+
 test "what's on the screen is no part of a place" {
   reporter = each(Reporter.all)
   screen = each("> abc", "\u{1b}[1mabc", "3/12", "Meet\n  at noon\n", "    at 12:30", " ^\n")

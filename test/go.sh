@@ -14,7 +14,7 @@ package main
 // #include <signal.h>
 // void fault(void) { *(volatile int *)0 = 1; }
 import "C"
-import ("fmt"; "os"; "strconv"; "time")
+import ("fmt"; "os"; "strconv"; "strings"; "time")
 func main() {
   fmt.Print("> ")
   fmt.Scanln()
@@ -23,6 +23,7 @@ func main() {
   case "index": _ = os.Args[9]
   case "fault": C.fault()
   default: signal, _ := strconv.Atoi(how); C.raise(C.int(signal))
+  case "library": strings.Repeat(how, -1)
   }
   time.Sleep(time.Second)
   os.Exit(2)
@@ -33,6 +34,7 @@ GOCACHE="$here/cache" go build -o app app.go
 expect_verdict "$here/app" panic "exit-2 (panic at $here/app.go:10)"
 expect_verdict "$here/app" index "exit-2 (panic at $here/app.go:11)"
 expect_verdict "$here/app" fault "exit-2 (panic at $here/app.go:12)"
+expect_verdict "$here/app" library "exit-2 (panic at .*/strings.go:[0-9]* from $here/app.go:14)"
 
 # A signal that's a crash in any other program is one here, and a request to stop isn't.
 for signal in 4 5 6 7 8 11 31; do

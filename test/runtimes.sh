@@ -33,6 +33,7 @@ in_node() {
 }
 
 in_python '[][1]' "exit-1 (IndexError at $here/app.py:6)"
+in_python 'import random; random.choice([])' "exit-1 (IndexError at .* from $here/app.py:6)"
 in_python 'asyncio.run(group(pick()))' "exit-1 (ValueError at $here/app.py:2)"
 in_python 'asyncio.run(group(group(pick())))' "exit-1 (ValueError at $here/app.py:2)"
 in_python 'raise ExceptionGroup("all", [KeyError(1)])' "exit-1 (KeyError at $here/app.py:6)"
