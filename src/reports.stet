@@ -44,12 +44,37 @@ fn after(lines: [Str], marker: Str) -> (Str, [Str])? {
   (try lines[at].cut_text(marker).1, lines[at + 1..])
 }
 
+// `is_library` means the language's runtime or its standard library.
+data Frame { place: Text, is_library: Bool }
+
+// Returns the place of a stack whose innermost frame is first. Many different bugs end on the same
+// line of a library, so the program's call is a part of such a place.
+fn place_of(stack: [Frame]) -> Text? { "{(try stack.first()).place}{called_from(stack)}" }
+
+fn called_from(stack: [Frame]) -> Text {
+  at = stack.find_where(frame => not frame.is_library) else return ""
+  if at == 0 { "" } else { " from {stack[at].place}" }
+}
+
 fn sanitizer(lines: [Str]) -> Text? {
-  line = try lines.first_where(line => line.contains("SUMMARY: ") and line.contains("Sanitizer: "))
-  summary = try line.cut_text("SUMMARY: ").1
+  at = try lines.find_where(line => line.contains("SUMMARY: ") and line.contains("Sanitizer: "))
+  summary = try lines[at].cut_text("SUMMARY: ").1
 
   // Leaks are reported when a program quits normally.
-  if summary.contains(" leaked in ") { none } else { summary.trim() }
+  if summary.contains(" leaked in ") { return none }
+  "{summary.trim()}{called_from(lines[..at].filter_map(line => sanitizer_frame(line)))}"
+}
+
+const c_libraries: List<Text> = [
+  "/libsanitizer/", "/compiler-rt/", "__interceptor_", "__asan_", "san.so", "/libc.so", "/sysdeps/",
+  "/include/c++/",
+]
+
+// This is written as "#1 0x55c4 in pick ui.c:7", and the address differs from run to run.
+fn sanitizer_frame(line: Str) -> Frame? {
+  from_address = try (try line.trim().strip_prefix("#")).cut(' ').1
+  place = (try (try from_address.strip_prefix("0x")).cut(' ').1).trim_prefix("in ").trim()
+  Frame { place, is_library: c_libraries.any(library => place.contains(library)) }
 }
 
 const c_extensions: List<Text> = ["c", "cc", "cpp", "cxx", "h", "hh", "hpp", "hxx"]
@@ -115,7 +140,7 @@ fn last_traceback(lines: [Str]) -> Raised? {
     below = lines[at + 1..]
     if behind_margin(try below.first()) is not none { continue }
     end = try below.find_where(line => not line.starts_with(" "))
-    return Raised { exception: exception_name(below[end]), place: try last_frame(below[..end]) }
+    return Raised { exception: exception_name(below[end]), place: try python_place(below[..end]) }
   }
 
   none
@@ -123,21 +148,26 @@ fn last_traceback(lines: [Str]) -> Raised? {
 
 fn exception_name(line: Str) -> Str { line.cut(':').0.trim() }
 
-fn last_frame(lines: [Str]) -> Text? {
-  frame = try lines.last_where(line => line.starts_with("  File \""))
-  (file, place) = frame.trim_prefix("  File \"").cut_text("\", line ")
-  "{file}:{(try place).cut(',').0}"
+fn python_place(lines: [Str]) -> Text? {
+  place_of(lines.filter_map(line => python_frame(line)).reversed())
+}
+
+fn python_frame(line: Str) -> Frame? {
+  (file, rest) = (try line.strip_prefix("  File \"")).cut_text("\", line ")
+  is_library =
+    file.starts_with("<frozen ") or (file.contains("/python3") and not file.contains("-packages/"))
+  Frame { place: "{file}:{(try rest).cut(',').0}", is_library }
 }
 
 // A group goes by its first error, since its own frame is the same for every asyncio.TaskGroup.
 // Its members begin at `start`, each below a line of dashes.
 fn exception_group(lines: [Str], start: Size) -> Text? {
-  var group_place = last_frame(without_margins(lines[..start]))
+  var group_place = python_place(without_margins(lines[..start]))
   for member in lines[start..].split_where(line => line.trim_start().starts_with("+-")) {
     text = without_margins(member)
     first = text.first() else continue
     if member.any(line => line.contains(" sub-exception")) {
-      group_place = last_frame(text) else group_place
+      group_place = python_place(text) else group_place
       continue
     }
 
@@ -162,7 +192,7 @@ const syntax_errors: List<Text> = ["SyntaxError: ", "IndentationError: ", "TabEr
 // place such as <stdin> is what the user typed at Python's prompt.
 fn python_syntax(lines: [Str]) -> Text? {
   end = try lines.find_last_where(line => syntax_errors.any(name => line.starts_with(name)))
-  place = try last_frame(lines[..end].last_items(3))
+  place = try python_place(lines[..end].last_items(3))
   if place.starts_with("<") { return none }
   Raised { exception: exception_name(lines[end]), place }.site()
 }
@@ -195,15 +225,39 @@ fn is_go_heading(line: Str) -> Bool {
 
 fn go(lines: [Str]) -> Text? {
   heading = try lines.find_where(line => is_go_heading(line))
-  (_, stack) = try after(lines[heading + 1..], "goroutine ")
-  frames = stack.filter(line => line.contains(".go:") and not line.contains("_cgo_gotypes.go:"))
-  frame = try (frames.first_where(line => not line.contains("runtime/")) else frames.first())
-  "panic at {try go_place(frame)}"
+  (_, goroutines) = try after(lines[heading + 1..], "goroutine ")
+  for goroutine in goroutines.split_where(line => line.is_blank()) {
+    stack = go_frames(goroutine).filter(frame => not is_go_runtime(frame))
+    if place_of(stack) is some(place) { return "panic at {place}" }
+  }
+
+  "panic at {(try go_frames(goroutines).first()).place}"
 }
 
-fn go_place(line: Str) -> Text? {
-  (file, rest) = line.cut_text(".go:")
-  "{file.trim()}.go:{(try rest).cut(' ').0}"
+fn is_go_runtime(frame: Frame) -> Bool {
+  (frame.is_library and frame.place.contains("runtime/"))
+    or frame.place.contains("_cgo_gotypes.go:")
+}
+
+// The parts of Go's library where a program's mistake tends to end, as their functions begin.
+const go_libraries: List<Text> = [
+  "bufio", "bytes", "container", "context", "encoding", "fmt", "internal", "io", "log", "maps",
+  "math", "net", "os", "panic", "reflect", "regexp", "runtime", "slices", "sort", "strconv",
+  "strings", "sync", "syscall", "text", "time", "unicode",
+]
+
+// A frame is a line with its function, and a line with its place.
+fn go_frames(lines: [Str]) -> List<Frame> {
+  var frames = List<Frame>()
+  for at, line in lines {
+    (file, some(rest)) = line.cut_text(".go:") else continue
+    function = (lines[..at].last() else "").trim_prefix("created by ").cut('(').0
+    root = function.cut(if function.has('/') { '/' } else { '.' }).0
+    place = "{file.trim()}.go:{rest.cut(' ').0}"
+    frames.push(Frame { place, is_library: go_libraries.any(library => library == root) })
+  }
+
+  frames
 }
 
 fn java(lines: [Str]) -> Text? {
@@ -211,7 +265,12 @@ fn java(lines: [Str]) -> Text? {
   exception = exception_name(try rest.cut_text("\" ").1)
 
   // An OutOfMemoryError may have no frames.
-  if first_frame(below) is some(frame) { "{exception} {frame}" } else { exception }
+  stack = frames_at(below, is_in_java)
+  if place_of(stack) is some(place) { "{exception} at {place}" } else { exception }
+}
+
+fn is_in_java(place: Str) -> Bool {
+  ["java.", "javax.", "jdk.", "sun."].any(name => place.starts_with(name))
 }
 
 // Node's version ends its report, but a program may print that too, so it isn't enough.
@@ -222,13 +281,16 @@ fn node(lines: [Str]) -> Text? {
   caret = above.find_last_where(line => line.has('^') and line.replace("^", "").is_blank())
   start =
     caret else above.find_last_where(line => not is_frame(line) and thrown_at(line) is not none)
-  if first_frame(above[(start else 0)..]) is some(frame) { return "uncaught error {frame}" }
+  stack = frames_at(above[(start else 0)..], is_in_node)
+  if place_of(stack) is some(place) { return "uncaught error at {place}" }
 
   // Only an Error has frames.
   places = above[..(caret else above.size)].filter_map(line => thrown_at(line))
   is_sure = caret is not none or above.any(line => line.contains(" --trace-uncaught "))
   "uncaught error at {try places.last_where(place => is_sure or place.contains("js:"))}"
 }
+
+fn is_in_node(place: Str) -> Bool { place.contains("node:") or place.contains("(<anonymous>)") }
 
 // Returns the "/app/ui.js:3" that ends this line, without what was on the screen before it.
 fn thrown_at(line: Str) -> Text? {
@@ -245,7 +307,13 @@ fn thrown_at(line: Str) -> Text? {
   none
 }
 
-fn first_frame(lines: [Str]) -> Str? { (try lines.first_where(line => is_frame(line))).trim() }
+// Returns Java's or Node's frames, which are written as "at PLACE".
+fn frames_at(lines: [Str], is_library: fn(Str) -> Bool) -> List<Frame> {
+  lines.filter(line => is_frame(line)).map(line => {
+    place = line.trim().trim_prefix("at ")
+    Frame { place, is_library: is_library(place) }
+  })
+}
 
 // A frame is indented, which tells it from a message such as "at least 7".
 fn is_frame(line: Str) -> Bool {
