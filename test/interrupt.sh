@@ -22,3 +22,13 @@ expect_exit 0 "$PROGRAM" list
 expect_text '(shrinking was interrupted)'
 expect_tidy
 if pgrep -f "^$PWD/nap" > /dev/null; then fail 'a process was left running'; fi
+
+# Starts a hunt whose first copy sends it this signal, and expects this exit code.
+stop_by() {
+  expect_exit "$2" env --default-signal sh -c \
+    'ulimit -c 0; exec "$PROGRAM" hunt sh -c "kill -$0 $$; exec $PWD/nap 60"' "$1"
+  expect_tidy
+  if pgrep -f "^$PWD/nap" > /dev/null; then fail "$1 left a process running"; fi
+}
+
+stop_by QUIT 131
