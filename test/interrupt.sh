@@ -31,4 +31,7 @@ stop_by() {
   if pgrep -f "^$PWD/nap" > /dev/null; then fail "$1 left a process running"; fi
 }
 
+stop_by HUP 129
+stop_by INT 130
 stop_by QUIT 131
+stop_by TERM 143
