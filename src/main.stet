@@ -148,7 +148,7 @@ fn main() -> u8 {
   command = cli.read<Command>("crashkeys") catch e { return cli.report(e) }
 
   // A signal cancels the runs, which then remove their scratch folders and save what was found.
-  (exit_code, received) = sockets.until_signal([:int, :term, :hup], 10s, () => {
+  (exit_code, received) = sockets.until_signal([:int, :term, :hup, :quit], 10s, () => {
     run(command) catch e { io.report(trouble_code, "crashkeys: {e}") }
   })
 
