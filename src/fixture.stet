@@ -29,7 +29,15 @@ pub fn Fixture.load(folder: Text?) -> Fixture {
   Fixture { entries }
 }
 
-pub fn Fixture.copy_into(self, scratch: Path) {
+// Calls `work` with a scratch folder that has these files, and then removes the folder.
+pub fn Fixture.with_copy<T: Owned, E>(self, work: fn(Path) -> T fails E | io.Error) -> T {
+  io.with_temp_folder(scratch => {
+    @copy_into(scratch)
+    work(scratch)
+  })
+}
+
+fn Fixture.copy_into(self, scratch: Path) {
   for entry in @entries {
     match entry {
       :folder(name) => io.make_folders(inside(scratch, name), durable: false)

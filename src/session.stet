@@ -72,9 +72,7 @@ pub fn run(launch: Launch, files: Fixture, sequence: [Key]) -> Run {
 
   claim never uses outcomes.judge except [Session.verdict]
 
-  io.with_temp_folder(scratch => {
-    files.copy_into(scratch)
-
+  files.with_copy(scratch => {
     // A program sees its folder by its real path, which $TMPDIR may not be.
     scratch_name = io.real_path(scratch)
     terminal = Terminal.start(launch, scratch, home: scratch_name)
