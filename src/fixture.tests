@@ -1,4 +1,5 @@
 import system { FakeDisk }
+import tasks
 import unix
 
 // Unlike the real disk, this one enforces modes even when the tests run as root.
@@ -12,4 +13,27 @@ test "a folder that a copy made read-only is removed" {
   })
 
   expect io.list_names("/tmp") == []
+}
+
+type End = returns | gives_error | is_canceled
+
+test "whatever modes a copy sets and however it ends, its folder goes and nothing else changes" {
+  mode = each(0o000, 0o300, 0o500, 0o600, 0o700)
+  end = each(End.all)
+  file_details.make_folder("/mine", 0o500)
+  tasks.limit_waits(1s, () => Fixture {}.with_copy(scratch => {
+    io.make_folders("{scratch}/a/b")
+    io.save("{scratch}/a/b/entry", "kept")
+    file_details.make_symlink("/mine", "{scratch}/a/link")
+    file_details.chmod("{scratch}/a/b", mode)
+    file_details.chmod("{scratch}/a", mode)
+    file_details.chmod(scratch, mode)
+    if end is :gives_error { fail error.other("can't start it") }
+    if end is :is_canceled { _ = tasks.sleep(forever) }
+  })) catch error.Error(_) {
+    expect end is :gives_error
+  }
+
+  expect io.list_names("/tmp") == []
+  expect (file_details.metadata("/mine", false) else panic("it was removed")).mode & 0o777 == 0o500
 }
