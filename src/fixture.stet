@@ -33,8 +33,33 @@ pub fn Fixture.load(folder: Text?) -> Fixture {
 pub fn Fixture.with_copy<T: Owned, E>(self, work: fn(Path) -> T fails E | io.Error) -> T {
   io.with_temp_folder(scratch => {
     @copy_into(scratch)
-    work(scratch)
+    done = work(scratch) catch e {
+      unlock(scratch)
+      fail e
+    }
+
+    unlock(scratch)
+    done
   })
+}
+
+// A copy may have made folders read-only, and then only root could empty them.
+fn unlock(scratch: Path) {
+  as_cleanup(() => {
+    if unlock_folder(scratch) {
+      _ = io.walk(scratch, name => unlock_folder(inside(scratch, name)))
+    } else {
+      io.remove(scratch, durable: false)
+    }
+  }) catch _ {}  // The removal comes next, and logs it if anything is left.
+}
+
+// Returns false if it's no longer a folder, as when a copy has put a link in its place.
+fn unlock_folder(path: Path) -> Bool {
+  details = file_details.metadata(path, false) else return false
+  if details.kind is not :folder { return false }
+  if details.mode & 0o700 != 0o700 { file_details.chmod(path, 0o700) }
+  true
 }
 
 fn Fixture.copy_into(self, scratch: Path) {

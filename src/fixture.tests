@@ -15,6 +15,10 @@ test "a folder that a copy made read-only is removed" {
   expect io.list_names("/tmp") == []
 }
 
+fn mode_of(path: Path) -> Int {
+  (file_details.metadata(path, false) else panic("it was removed")).mode & 0o777
+}
+
 type End = returns | gives_error | is_canceled
 
 test "whatever modes a copy sets and however it ends, its folder goes and nothing else changes" {
@@ -35,5 +39,16 @@ test "whatever modes a copy sets and however it ends, its folder goes and nothin
   }
 
   expect io.list_names("/tmp") == []
-  expect (file_details.metadata("/mine", false) else panic("it was removed")).mode & 0o777 == 0o500
+  expect mode_of("/mine") == 0o500
+}
+
+test "a link in place of the scratch folder isn't followed" {
+  io.make_folders("/mine/locked")
+  file_details.chmod("/mine/locked", 0o500)
+  Fixture {}.with_copy(scratch => {
+    io.remove(scratch)
+    file_details.make_symlink("/mine", scratch)
+  })
+
+  expect io.list_names("/tmp") == [] and mode_of("/mine/locked") == 0o500
 }
