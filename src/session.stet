@@ -70,6 +70,11 @@ pub fn run(launch: Launch, files: Fixture, sequence: [Key]) -> Run {
     Session.wait_out_report returned none
   }
 
+  // A freeze is always `pacing.freeze`'s verdict, so its claims cover every run.
+  claim if succeeds and result.outcome is :failed(failure) and failure is :spinning | :stuck {
+    any pacing.freeze returned some(judged) { judged == failure }
+  }
+
   claim never uses outcomes.judge except [Session.verdict]
 
   files.with_copy(scratch => {
@@ -308,7 +313,7 @@ fn Session.verdict(edit self) -> Outcome? {
       and last Terminal.ending returned some(ending)
       and ending == judged
       and last Transcript.final_report returned report
-      and (site is none) == (report is none)
+      and site == report.map(counted => counted.site.replace((old self).scratch_name, "."))
   }
 
   claim if succeeds {
