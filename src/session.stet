@@ -313,7 +313,10 @@ fn Session.verdict(edit self) -> Outcome? {
       and last Terminal.ending returned some(ending)
       and ending == judged
       and last Transcript.final_report returned report
-      and site == report.map(counted => counted.site.replace((old self).scratch_name, "."))
+      and match report {
+        some(counted) => site == counted.site.replace((old self).scratch_name, ".")
+        none => site is none
+      }
   }
 
   claim if succeeds {
