@@ -1,10 +1,22 @@
 # Notes
 
 ## Open questions about the spec
+The first two are exceptions to rule 3, the third is one to rule 7, and the last is about rule 9.
 - **Should keys be slowed down, to see whether a report came before or after a read?** A program is
   watched from outside, so if it prints a report and reads a waiting key within a few milliseconds,
   the order doesn't show. The report then counts, and an exit with an error code is a crash. That
   takes a report in the middle of a paste, or one that comes late, with the next key already sent.
+  It happens on every run, so repeats don't filter it out. A `--pause` that outlasts the delay cures
+  the late report, but not the paste. Reading more of a paste doesn't show after a query, either.
+- **Should text that only looks like a report count?** It does, if it's printed after the last key
+  was read and the exit code isn't 0, as when a log viewer redraws a traceback as it's canceled. The
+  alternative is an option that names the exit codes that always mean a quit.
+- **Should a bare `ValueError: bad` count as a report?** That's all that Python prints with
+  `sys.tracebacklimit = 0`. It's a quit unless `--crash-code 1` is given, since a program's own
+  parting message looks the same. Counting it would make crashes of those quits.
+- **Should a report's message tell kinds apart when its place can't?** Node names only its own files
+  for a rejected string or an unhandled stream error, so such bugs share a kind. Messages often hold
+  what was typed, so going by them would split one bug into many kinds, and stop it from shrinking.
 
 ## Rules that must always hold
 1. A shorter sequence is accepted only if it fails in the same way on every one of several runs.
@@ -55,3 +67,5 @@
 - A program that quits before any key is an error. One that fails before any key gives one case with
   no keys, and ends the hunt.
 - `--files` takes only plain files and folders. A case has that folder's path, and not its contents.
+  A copy's files keep their modes, but not their times, and its folders get the usual mode.
+- A scratch folder is left if crashkeys gets SIGKILL. One that can't be removed is named in the log.
