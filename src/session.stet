@@ -60,6 +60,8 @@ type Session {
 // - `pause`: the least time to wait, which the patience is added to.
 data Wait { awaited: Awaited, sent: Size = 0, to_read: Size = 0, pause: Duration }
 
+const after_last_key = Wait { awaited: :nothing, pause: last_pause }
+
 pub fn run(launch: Launch, files: Fixture, sequence: [Key]) -> Run {
   // A quit or a crash is always `judge`'s verdict, and anything else has waited for a slow exit.
   claim if succeeds and result.outcome is :quit | :failed(:signal(_) | :exit(_)) {
@@ -113,7 +115,7 @@ fn Session.play(edit self, sequence: [Key]) -> (Outcome, Size) {
     if @terminal.bytes_printed > printed { @note_layout(index + 1) }
   }
 
-  end = @settle(Wait { awaited: :nothing, pause: last_pause }) else @check_all_read()
+  end = @settle(after_last_key) else @check_all_read()
   (end else :survived, sequence.size)
 }
 
@@ -189,10 +191,16 @@ fn bytes_passed_on(bytes: [u8], modes: exec.TerminalModes) -> Size {
   if is_signal or is_flow_control { 0 } else { 1 }
 }
 
-// A frozen program that keeps reading some file seems to take each key, so at the end, look.
+// A program that keeps reading some file seems to take each key, so at the end, look.
 fn Session.check_all_read(edit self) -> Outcome? {
-  unread = @terminal.count_unread()
-  if unread == 0 { none } else { @settle(waiting_out(unread)) }
+  var unread = @terminal.count_unread()
+  if unread == 0 { return none }
+  while unread > 0 {
+    if @settle(waiting_out(unread)) is some(end) { return end }
+    unread = @terminal.count_unread()
+  }
+
+  @settle(after_last_key)
 }
 
 // Returns a wait that no count from /proc can end, so that it lasts for all of the patience.
