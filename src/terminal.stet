@@ -187,10 +187,9 @@ pub fn Terminal.wait_for_output(edit self, limit: Duration) {
   }
 }
 
-// Returns how much the program has left to read, up to the end of its last key. There's no call
-// that just asks, so this reads the input from the program's side and sends it again. A program
-// that's in the middle of a key might miss the rest meanwhile, so call it only when the program has
-// had time to finish.
+// Returns how much the program has left to read, up to the end of its last key. In line mode that's
+// 1 for any number of lines. Call it only when the program has had time to finish, since one that's
+// in the middle of a key might miss the rest meanwhile.
 pub fn Terminal.count_unread(edit self) -> Size {
   device = @device else return 0
   side = match Exec.open_stream(device, :reads) {
@@ -198,10 +197,28 @@ pub fn Terminal.count_unread(edit self) -> Size {
     :failed(reason) => fail error.other("can't look at a terminal's input: {reason}")
   }
 
-  // This read mustn't be taken for the program's.
   @check_reading()
+  if @modes().has(:icanon) { @peek_at_lines(side) } else { @read_and_resend(side) }
+}
+
+// Lines can't be sent again. They'd land behind the one that's being typed, and lose any Ctrl-D.
+fn Terminal.peek_at_lines(edit self, side: net.Conn) -> Size {
+  // Answers that were waiting when line mode began count as a line.
+  if not @late_replies.is_empty() and not @transcript.has_unread_key() { return 0 }
+  if Net.peek(side) is not :has_input { return 0 }
+
+  // With no count, only its reads can show that it's getting through them.
+  @has_backlog = true
+  @mark_unread()
+  1
+}
+
+// There's no call that asks for a count, so this takes the input from the program's side.
+fn Terminal.read_and_resend(edit self, side: net.Conn) -> Size {
   var unread = List<u8>()
   while Net.read_some(side, edit unread, chunk_bytes) is :ok(count) and count > 0 {}
+
+  // That read mustn't be taken for the program's.
   if not unread.is_empty() { @mark_unread() }
   @unsent = unread + @unsent
   unread_size = size_before(@late_replies, @unsent)
@@ -210,7 +227,6 @@ pub fn Terminal.count_unread(edit self) -> Size {
 }
 
 // Returns how much of the input comes before these replies. The first of them may have been read.
-// In line mode they don't show in the input at all, since they don't end a line.
 fn size_before(replies: [u8], input: [u8]) -> Size {
   if replies.ends_with(input) { 0 } else { (input.strip_suffix(replies) else input).size }
 }
