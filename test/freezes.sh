@@ -43,6 +43,9 @@ for child in traced-child stopped-job; do
   check "key $child key-thread 1500 quit" 'x a' '2 keys: still running' &
 done
 
+# A program that prints a banner may still be starting.
+check 'line-mode 4000 key-mode key quit' enter '1 key: quit normally' &
+
 wait
 expect_none_wrong
 expect_tidy

@@ -1,4 +1,5 @@
-// A program for the tests to run. It leaves line mode, and takes the steps that its arguments name.
+// A program for the tests to run. It takes the steps that its arguments name, and first leaves line
+// mode, unless they begin with line-mode.
 #include <fcntl.h>
 #include <poll.h>
 #include <pthread.h>
@@ -104,7 +105,7 @@ int main(int count, char **arguments) {
   tcgetattr(0, &line_mode);
   key_mode = line_mode;
   key_mode.c_lflag &= ~(ICANON | ECHO);
-  take("key-mode");
+  if (count < 2 || strcmp(arguments[1], "line-mode") != 0) take("key-mode");
   printf("ready\n");
   for (int at = 1; at < count; at++) take(arguments[at]);
 }
