@@ -43,8 +43,18 @@ for child in traced-child stopped-job; do
   check "key $child key-thread 1500 quit" 'x a' '2 keys: still running' &
 done
 
-# A program that prints a banner may still be starting.
-check 'line-mode 4000 key-mode key quit' enter '1 key: quit normally' &
+# However it passes the time after its banner, a program has five times the patience to start.
+for starting in 4000 connect '1000 log 3000' '1000 load 3000' 'socket-thread 4000'; do
+  for started in key 'key-mode key' 'key-mode 1000 key'; do
+    check "line-mode $starting $started quit" enter '1 key: quit normally' &
+  done
+done
+check 'line-mode 20000' enter '1 key: freeze-stuck' &
+
+# Once it has read a key or left line mode, it has only the patience.
+check 'line-mode tty-key 4000 key quit' 'enter enter' '2 keys: freeze-stuck' &
+check 'line-mode 1000 key-mode 4000 key quit' enter '1 key: freeze-stuck' &
+check 'key line-mode 4000 key quit' 'x enter' '2 keys: freeze-stuck' &
 
 wait
 expect_none_wrong

@@ -43,6 +43,13 @@ static void read_file(const char *path) {
   close(file);
 }
 
+// This looks from outside like a read of the terminal. It gives up after four seconds.
+static void wait_for_reply(int connection) {
+  struct timeval limit = {4, 0};
+  setsockopt(connection, SOL_SOCKET, SO_RCVTIMEO, &limit, sizeof limit);
+  read_byte((void *)(long)connection);
+}
+
 // Each frame reads what has come, and asks where the cursor is. So an answer is always waiting.
 static void ask_each_frame(void) {
   struct pollfd input = {0, POLLIN};
@@ -79,6 +86,7 @@ static void take(const char *step) {
   STEP("flush") tcflush(0, TCIFLUSH);
   STEP("key-thread") start_reader(0);
   STEP("socket-thread") { socketpair(AF_UNIX, SOCK_STREAM, 0, pair); start_reader(pair[0]); }
+  STEP("connect") { socketpair(AF_UNIX, SOCK_STREAM, 0, pair); wait_for_reply(pair[0]); }
   STEP("traced-child") stop_child(1);
   STEP("stopped-job") stop_child(0);
   STEP("heading") printf("Traceback (most recent call last):\n");
