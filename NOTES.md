@@ -36,8 +36,9 @@ The first two are exceptions to rule 3, the third is one to rule 7, and the last
 ## Other rules
 - A key is sent once the last one has been read and all of the program's threads are asleep. There's
   at least 60 ms after Esc, and 40 ms after the last key.
-- A program has five times the patience to leave line mode or ask for a line. One that never sleeps
-  costs one patience in each run, and is then sent a key every 20 ms.
+- A program has five times the patience to leave line mode or read a key. One that never sleeps costs
+  one patience in each run, and is then sent a key every 20 ms. One that prints in line mode and then
+  sleeps for half a second is sent keys, even if that was a banner, so its cases may begin with Enter.
 - The terminal answers queries, such as where the cursor is. Leaving an answer unread isn't a freeze.
 - Ctrl-S isn't sent while the terminal would take it as "stop output". A program that suspends
   itself is continued.

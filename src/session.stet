@@ -25,7 +25,7 @@ const last_pause = 40ms
 // The longest time between two looks at the program.
 const max_nap = 5ms
 
-// A program has this many times the patience to set up its terminal.
+// A program has this many times the patience to leave line mode or read a key.
 const start_factor = 5
 
 // - `keys_sent`: fewer than were given, if the run ended early. If it ended with a crash report,
@@ -43,6 +43,7 @@ pub data Run {
 // Says how many keys it took to end the run, as in "3 keys".
 pub fn Run.describe_count(self) -> Text { (@keys_sent - @keys_ignored).with_noun("key", "keys") }
 
+// - `starting_until`: when its patience begins at the latest. It's none once it has started.
 // - `alive_at`: when the program was last known to be running.
 // - `final_report`: the crash report that it ended with.
 type Session {
@@ -51,6 +52,7 @@ type Session {
   terminal: Terminal,
   habit: Habit = :unknown,
   bytes_read: Int = 0,
+  starting_until: MonotonicTime?,
   alive_at: MonotonicTime,
   final_report: Report? = none,
   sightings: Map<Shape, Size> = Map(),
@@ -83,7 +85,9 @@ pub fn run(launch: Launch, files: Fixture, sequence: [Key]) -> Run {
     // A program sees its folder by its real path, which $TMPDIR may not be.
     scratch_name = io.real_path(scratch)
     terminal = Terminal.start(launch, scratch, home: scratch_name)
-    var session = Session { launch, scratch_name, terminal, alive_at: Clock.monotonic() }
+    now = Clock.monotonic()
+    starting_until = now + launch.pause() + launch.patience() * (start_factor - 1)
+    var session = Session { launch, scratch_name, terminal, starting_until, alive_at: now }
 
     (seeming, keys_sent) = session.play(sequence)
     outcome = session.confirm(seeming)
@@ -235,6 +239,7 @@ fn Session.watch(edit self, wait: Wait) -> Watched {
   reads_before = @terminal.reads_seen
   var read_goal = @bytes_read + wait.to_read, replies = @terminal.reply_bytes
   var printed = @terminal.bytes_printed, last_output = started, last_rest = started
+  var patience_from = started + wait.pause
   var looks = 0, busy_looks = 0, nap = 100us, has_checked_input = false
   loop {
     @terminal.wait_for_output(nap)
@@ -257,6 +262,10 @@ fn Session.watch(edit self, wait: Wait) -> Watched {
     is_line_mode = @terminal.modes().has(:icanon)
     if not is_line_mode { read_goal += @terminal.reply_bytes - replies }
     replies = @terminal.reply_bytes
+
+    // Keys may be sent before it has started, since a banner looks like a prompt.
+    if not is_line_mode or @terminal.reads_seen > 0 { @starting_until = none }
+    if @starting_until is some(limit) { patience_from = max(patience_from, min(now, limit)) }
     look = Look {
       waited: now - started,
       quiet_for: now - last_output,
@@ -279,12 +288,10 @@ fn Session.watch(edit self, wait: Wait) -> Watched {
       return :ready
     }
 
-    patience = @launch.patience()
-      * if wait.awaited is :start and is_line_mode { start_factor } else { 1 }
-
     // Work that began partway through the wait gets a whole patience too.
+    patience = @launch.patience()
     has_rested = now - last_rest < patience
-    if look.waited >= wait.pause + patience and (is_at_rest or not has_rested) {
+    if now - patience_from >= patience and (is_at_rest or not has_rested) {
       return :overdue(Overdue {
         sent: wait.sent,
         unread: @terminal.count_unread(),

@@ -26,7 +26,7 @@ for key in a up +pasted; do
 
   check 'poll ask 9000' "$key" '1 key: freeze-stuck' &
 done
-check 'line-mode poll ask 9000' enter '1 key: freeze-stuck' &
+check 'line-mode poll ask 20000' enter '1 key: freeze-stuck' &
 
 # Reading a file looks like reading keys, so F5 is sent while most of the paste is waiting.
 slowly='key 600 key 600 key 600 key 600 key 600 key 600'
