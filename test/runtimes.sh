@@ -40,6 +40,7 @@ in_python 'raise ExceptionGroup("all", [KeyError(1)])' "exit-1 (KeyError at $her
 in_python 'try: int("x")
 except* ValueError: raise' "exit-1 (ValueError at $here/app.py:6)"
 in_python 'raise BaseExceptionGroup("all", [KeyboardInterrupt()])' 'quit normally'
+in_python 'print("\033", end="", flush=True); [][1]' "exit-1 (IndexError at $here/app.py:6)"
 in_python 'sys.exit("nothing was chosen")' 'quit normally'
 
 # A main file that doesn't compile has no traceback, and may have no caret.
