@@ -247,6 +247,26 @@ test "what's on the screen is no part of a place" {
   expect reporter.site("/app/ui", 31, screen) == reporter.site("/app/ui", 31)
 }
 
+const other_reports: List<Text> = [
+  "fatal error: all goroutines are asleep\n\ngoroutine 1 [sleep]:\nmain.f()\n\t/app/ui.go:31 +0x1d",
+  "SIGSEGV: segmentation violation\n\ngoroutine 1 [syscall]:\nmain.f()\n\t/app/ui.go:31 +0x1d",
+  "Exception ignored in: <Db>\nTraceback (most recent call last):\n  File \"a\", line 1\nOSError",
+  "*** stack smashing detected ***: terminated",
+  "free(): invalid pointer",
+  "terminate called after throwing an instance of 'int'",
+]
+
+test "a program may crash at any byte of an escape sequence" {
+  reports = Reporter.all.map(reporter => reporter.template) + other_reports
+  sequence = each("\u{1b}[38;5;12m", "\u{1b}[?25l", "\u{1b}(0", "\u{1b})0", "\u{1b}]0;ui\u{7}")
+  for template in reports {
+    report = template.replace("PATH", "/app/ui").replace("LINE", "31")
+    for size in 0..=sequence.size {
+      expect site_in([sequence[..size] + report]) == site_in([report])
+    }
+  }
+}
+
 test "the C library's and the sanitizers' reports are known" {
   expect site_in(["Name: ui: ui.c:12: pick: Assertion `at < size' failed."])
     == "assertion at ui.c:12"
