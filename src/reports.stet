@@ -22,7 +22,8 @@ type Scanning = text | after_escape | in_sequence
 // Drops colors, cursor movements and control characters, and keeps newlines and tabs.
 fn without_escapes(output: [u8]) -> List<u8> {
   var plain = List<u8>(), state = Scanning.text
-  for byte in output {
+  for at, byte in output {
+    if state is not :text and cuts_sequence_short(output[at..]) { state = :text }
     match state {
       :text => if byte == 0x1b {
         state = :after_escape
@@ -35,6 +36,16 @@ fn without_escapes(output: [u8]) -> List<u8> {
   }
 
   plain
+}
+
+const openings: List<Text> = ["Traceback (", "Exception ", "panic: ", "fatal error: ", "SIG"]
+
+// A program may crash partway through a sequence, as when it has echoed Esc. The first letter of
+// its report would then pass for the sequence's last.
+fn cuts_sequence_short(rest: [u8]) -> Bool {
+  if rest[0] < 0x40 { return rest[0] is '\n' | 0x1b }
+  openings.any(opening => rest.starts_with(opening))
+    or abort_messages.any(message => rest.starts_with(message))
 }
 
 // Returns what follows `marker` in the first line that has it, and the lines below that one. A
