@@ -16,7 +16,7 @@ package main
 import "C"
 import ("fmt"; "os"; "strconv"; "strings"; "time")
 func main() {
-  fmt.Print("> ")
+  fmt.Print("> "); if os.Getenv("CLEANUP") == "again" { defer func() { panic(recover()) }() }
   fmt.Scanln()
   switch how := os.Args[1]; how {
   case "panic": panic(how)
@@ -35,6 +35,9 @@ expect_verdict "$here/app" panic "exit-2 (panic at $here/app.go:10)"
 expect_verdict "$here/app" index "exit-2 (panic at $here/app.go:11)"
 expect_verdict "$here/app" fault "exit-2 (panic at $here/app.go:12)"
 expect_verdict "$here/app" library "exit-2 (panic at .*/strings.go:[0-9]* from $here/app.go:14)"
+
+# A full-screen program catches a panic to restore the terminal, and then raises it again.
+(export CLEANUP=again && expect_verdict "$here/app" index "exit-2 (panic at $here/app.go:11)")
 
 # A signal that's a crash in any other program is one here, and a request to stop isn't.
 for signal in 4 5 6 7 8 11 31; do
