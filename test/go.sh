@@ -16,7 +16,7 @@ package main
 import "C"
 import ("fmt"; "os"; "strconv"; "strings"; "time")
 func main() {
-  fmt.Print("> "); if os.Getenv("CLEANUP") == "again" { defer func() { panic(recover()) }() }
+  fmt.Print("> "); for _, cleanup := range strings.Fields(os.Getenv("CLEANUPS")) { defer clean(cleanup) }
   fmt.Scanln()
   switch how := os.Args[1]; how {
   case "panic": panic(how)
@@ -28,16 +28,26 @@ func main() {
   time.Sleep(time.Second)
   os.Exit(2)
 }
+func clean(how string) {
+  switch how {
+  case "again": panic(recover())
+  case "wrap": panic(fmt.Errorf("ui: %v", recover()))
+  case "fail": strings.Repeat(how, -1)
+  }
+}
 END
 GOCACHE="$here/cache" go build -o app app.go
 
-expect_verdict "$here/app" panic "exit-2 (panic at $here/app.go:10)"
-expect_verdict "$here/app" index "exit-2 (panic at $here/app.go:11)"
+# Whatever it does as it unwinds, as to restore its terminal, a panic goes by where it began.
+for cleanups in '' nothing again wrap fail 'again wrap again'; do
+  (
+    export CLEANUPS="$cleanups"
+    expect_verdict "$here/app" panic "exit-2 (panic at $here/app.go:10)"
+    expect_verdict "$here/app" index "exit-2 (panic at $here/app.go:11)"
+    expect_verdict "$here/app" library "exit-2 (panic at .*/strings.go:[0-9]* from $here/app.go:14)"
+  )
+done
 expect_verdict "$here/app" fault "exit-2 (panic at $here/app.go:12)"
-expect_verdict "$here/app" library "exit-2 (panic at .*/strings.go:[0-9]* from $here/app.go:14)"
-
-# A full-screen program catches a panic to restore the terminal, and then raises it again.
-(export CLEANUP=again && expect_verdict "$here/app" index "exit-2 (panic at $here/app.go:11)")
 
 # A signal that's a crash in any other program is one here, and a request to stop isn't.
 for signal in 4 5 6 7 8 11 31; do

@@ -39,6 +39,8 @@ in_python 'asyncio.run(group(group(pick())))' "exit-1 (ValueError at $here/app.p
 in_python 'raise ExceptionGroup("all", [KeyError(1)])' "exit-1 (KeyError at $here/app.py:6)"
 in_python 'try: int("x")
 except* ValueError: raise' "exit-1 (ValueError at $here/app.py:6)"
+in_python 'try: [][1]
+except Exception as error: raise error' "exit-1 (IndexError at $here/app.py:6)"
 in_python 'raise BaseExceptionGroup("all", [KeyboardInterrupt()])' 'quit normally'
 in_python 'print("\033", end="", flush=True); [][1]' "exit-1 (IndexError at $here/app.py:6)"
 in_python 'sys.exit("nothing was chosen")' 'quit normally'
@@ -65,6 +67,8 @@ for value in "'bad'" null '{ code: 7 }'; do
 done
 in_node 'fs.readFile("missing", error => { throw error })' "exit-1 (uncaught error at $here/app.cjs:2)"
 in_node 'null.x' "exit-1 (uncaught error at .*$here/app.cjs:2:6))"
+in_node 'process.on("uncaughtException", error => { throw error })
+null.x' "exit-7 (uncaught error at .*$here/app.cjs:3:6))"
 in_node 'fs.readFileSync("missing")' "exit-1 (uncaught error at .* from .*$here/app.cjs:2:4))"
 in_node 'console.log("\nNode.js " + process.version); process.exit(1)' 'quit normally'
 
