@@ -238,7 +238,9 @@ fn go(lines: [Str]) -> Text? {
   heading = try lines.find_where(line => is_go_heading(line))
   (_, goroutines) = try after(lines[heading + 1..], "goroutine ")
   for goroutine in goroutines.split_where(line => line.is_blank()) {
-    stack = go_frames(goroutine).filter(frame => not is_go_runtime(frame))
+    // The frames above a panic only ran because of it, as when it's caught and raised again.
+    first_panic = goroutine.find_last_where(line => line.starts_with("panic(")) else 0
+    stack = go_frames(goroutine[first_panic..]).filter(frame => not is_go_runtime(frame))
     if place_of(stack) is some(place) { return "panic at {place}" }
   }
 
