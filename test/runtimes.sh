@@ -62,6 +62,11 @@ for ignored in 'import atexit; atexit.register(lambda: 1 / 0)' \
   in_python "$ignored; raise ExceptionGroup('all', [KeyError(1)])" "exit-1 (KeyError at $here/app.py:6)"
 done
 
+# A thread that fails as the program goes down isn't what brought it down.
+late='import threading as t; t.Thread(target=lambda: t.main_thread().join() or 1 / 0).start()'
+in_python "$late
+[][1]" "exit-1 (IndexError at $here/app.py:7)"
+
 for value in "'bad'" null '{ code: 7 }'; do
   in_node "throw $value" "exit-1 (uncaught error at $here/app.cjs:2)"
 done
