@@ -83,6 +83,20 @@ test "tracebacks that Python ignores change nothing, wherever they come" {
     == "OSError at ui.py:9"
 }
 
+test "a Python thread's traceback counts only if the main thread has none" {
+  plain: List<Str> = ["Traceback (most recent call last):", `  File "ui.py", line 9`, "OSError"]
+  other: List<Str> = ["Traceback (most recent call last):", `  File "db.py", line 1`, "KeyError"]
+  link: List<Str> = ["", "During handling of the above exception, another exception occurred:", ""]
+  thread: List<Str> = ["> Exception in thread Thread-1 (work):"]
+  cleanup: List<Str> = ["Exception ignored in: <function Db.__del__ at 0x7f36>"]
+  worker = each(thread + other, thread + plain + link + other, thread + other + cleanup + plain)
+  expect site_in(worker) == "KeyError at db.py:1"
+  expect site_in(each(plain + worker, worker + plain, worker + plain + worker + worker))
+    == "OSError at ui.py:9"
+  expect site_in_group(["    | OSError"], after: worker)
+    == "OSError at /lib/asyncio/taskgroups.py:145"
+}
+
 test "a value that Node throws gives its place, whatever it is and whatever is on the screen" {
   screen = each("", "Name: abc")
   value = each("bad", "null", "at least 7", "can't reach http://example.com:80")
