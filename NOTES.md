@@ -47,7 +47,7 @@ The first two are exceptions to rule 3, the third is one to rule 7, and the last
 - A crash report counts until the program reads another key, or more of a paste. Throwing a key away
   isn't reading it. Once the patience is over, just sending a key also ends it. A sanitizer's report
   of leaks and Python's KeyboardInterrupt aren't crash reports. Nor is an exception that Python says
-  was "ignored" or "never retrieved".
+  was "ignored" or "never retrieved". A Python thread's counts only if the main thread has none.
 - A Python exception group goes by its first member that isn't a KeyboardInterrupt or a SystemExit,
   and isn't a crash report if it has no other. A value that Node throws goes by where it was thrown.
 - A report's place is its innermost frame. If that's in a standard library, the program's call is a

@@ -119,26 +119,37 @@ fn Raised.site(self) -> Text {
   if @place is some(place) { "{@exception} at {place}" } else { @exception }
 }
 
+// Other threads often fail because the main one has, so theirs count only if it has no traceback.
+fn python(lines: [Str]) -> Text? {
+  last_raised(without_last(lines, above => is_ignored(above) or is_in_thread(above)))
+    else last_raised(without_last(lines, is_ignored))
+}
+
 // With chained exceptions, the last one is what ended the program. That may be a group.
-fn python(all_lines: [Str]) -> Text? {
-  lines = before_ignored(all_lines)
+fn last_raised(lines: [Str]) -> Text? {
   group = lines.find_last_where(line => line.starts_with("  +-+---------------- 1 "))
   raised = last_traceback(lines[(group else 0)..]) else return exception_group(lines, try group)
   if raised.exception == "KeyboardInterrupt" { none } else { raised.site() }
 }
 
-// Leaves off the tracebacks at the end that Python only mentions, such as a destructor's or a
-// forgotten task's. They have no part in how the program ends.
-fn before_ignored(lines: [Str]) -> [Str] {
+// Python only mentions some tracebacks, such as a destructor's or a forgotten task's. They have no
+// part in how the program ends.
+fn is_ignored(above: [Str]) -> Bool {
+  (above.last() else "").contains("Exception ignored ")
+    or above.any(lead => lead.ends_with(" exception was never retrieved"))
+}
+
+fn is_in_thread(above: [Str]) -> Bool { (above.last() else "").contains("Exception in thread ") }
+
+// Leaves off the tracebacks at the end that `is_unwanted` picks by the two lines above each.
+fn without_last(lines: [Str], is_unwanted: fn([Str]) -> Bool) -> [Str] {
   var end = lines.size
   for at, line in lines {
     if not line.contains(traceback_heading) or behind_margin(line) is not none { continue }
     above = lines[..at].last_items(2)
     is_chained = above.any(lead => lead.contains(" above exception"))
     if is_chained { continue }
-    is_ignored = (above.last() else "").contains("Exception ignored ")
-      or above.any(lead => lead.ends_with(" exception was never retrieved"))
-    end = if is_ignored { min(end, at) } else { lines.size }
+    end = if is_unwanted(above) { min(end, at) } else { lines.size }
   }
 
   lines[..end]
