@@ -1,5 +1,6 @@
 # Helpers for the scripts beside this file, which start in an empty folder.
 tests=$(dirname "$0")
+files=
 
 # Scratch folders go here, so that a script can see what's left of them.
 mkdir scratch
@@ -36,10 +37,11 @@ keys_json() {
 }
 
 # Sends Enter to this program with this argument, and expects a verdict that matches this pattern.
+# If $files is set, the copy starts with that folder's files.
 expect_verdict() {
-  printf '{"failure":{"kind":"stuck"},"status":"shrunk","launch":{%s},"keys":[%s]}' \
+  printf '{"failure":{"kind":"stuck"},"status":"shrunk","launch":{%s%s},"keys":[%s]}' \
     "\"program\":\"$1\",\"arguments\":[\"$2\"],\"pause_ms\":300,\"patience_ms\":10000" \
-    "$(keys_json enter enter)" > case.json
+    "${files:+,\"files\":\"$files\"}" "$(keys_json enter enter)" > case.json
   [ "$3" = 'quit normally' ] && exit_code=0 || exit_code=1
   expect_exit $exit_code "$PROGRAM" replay case.json
   sed -n 's/^After [^:]*: //p' out | grep -qx -- "$3" || fail "expected $3 in: $(cat out)"

@@ -77,6 +77,11 @@ null.x' "exit-7 (uncaught error at .*$here/app.cjs:3:6))"
 in_node 'fs.readFileSync("missing")' "exit-1 (uncaught error at .* from .*$here/app.cjs:2:4))"
 in_node 'console.log("\nNode.js " + process.version); process.exit(1)' 'quit normally'
 
+# A program that --files copies is in another folder on each run, which is no part of its place.
+mkdir start
+echo 'import fs from "fs"; fs.readSync(0, Buffer.alloc(9)); null.x' > start/error.mjs
+(files="$here/start" && expect_verdict "$node" error.mjs 'exit-1 (uncaught error at file://./error.mjs:1:60)')
+
 echo 'int getchar(void); int main(void) { return getchar() + 2147483647; }' > app.c
 cc -fsanitize=undefined -fno-sanitize-recover -o app app.c
 expect_verdict "$here/app" '' 'exit-1 (.*undefined.behavior.* app.c:1:[0-9]*.*)'
