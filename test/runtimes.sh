@@ -79,8 +79,20 @@ in_node 'console.log("\nNode.js " + process.version); process.exit(1)' 'quit nor
 
 # A program that --files copies is in another folder on each run, which is no part of its place.
 mkdir start
-echo 'import fs from "fs"; fs.readSync(0, Buffer.alloc(9)); null.x' > start/error.mjs
-(files="$here/start" && expect_verdict "$node" error.mjs 'exit-1 (uncaught error at file://./error.mjs:1:60)')
+echo 'input(); [][1]' > start/error.py
+printf 'import fs from "fs"; fs.readSync(0, Buffer.alloc(9))\nnull.x\n' > start/error.mjs
+printf 'require("fs").readSync(0, Buffer.alloc(9))\nnull.x\n' > start/error.cjs
+printf 'require("fs").readSync(0, Buffer.alloc(9))\nthrow 7\n' > start/value.cjs
+for folder in plain 'é 100% #1'; do
+  mkdir "$folder"
+  (
+    files="$here/start" TMPDIR="$here/$folder"
+    expect_verdict "$python" error.py 'exit-1 (IndexError at \./error.py:1)'
+    expect_verdict "$node" error.cjs 'exit-1 (uncaught error at Object.<anonymous> (\./error.cjs:2:6))'
+    expect_verdict "$node" error.mjs 'exit-1 (uncaught error at file://\./error.mjs:2:6)'
+    expect_verdict "$node" value.cjs 'exit-1 (uncaught error at /*\./value.cjs:2)'
+  )
+done
 
 echo 'int getchar(void); int main(void) { return getchar() + 2147483647; }' > app.c
 cc -fsanitize=undefined -fno-sanitize-recover -o app app.c
