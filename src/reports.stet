@@ -306,12 +306,20 @@ fn node(lines: [Str]) -> Text? {
   start =
     caret else above.find_last_where(line => not is_frame(line) and thrown_at(line) is not none)
   stack = frames_at(above[(start else 0)..], is_in_node)
-  if place_of(stack) is some(place) { return "uncaught error at {place}" }
+  if place_of(stack) is some(place) { return "uncaught error at {with_url_decoded(place)}" }
 
   // Only an Error has frames.
   places = above[..(caret else above.size)].filter_map(line => thrown_at(line))
   is_sure = caret is not none or above.any(line => line.contains(" --trace-uncaught "))
-  "uncaught error at {try places.last_where(place => is_sure or place.contains("js:"))}"
+  thrown = try places.last_where(place => is_sure or place.contains("js:"))
+  "uncaught error at {with_url_decoded(thrown)}"
+}
+
+// A module goes by a URL, in which a copy's folder wouldn't be recognized.
+fn with_url_decoded(place: Str) -> Text {
+  (before, some(encoded)) = place.cut_text("file://") else return place
+  path = encoded.percent_decode() else return place
+  if path.chars.any(c => c.is_unsafe_to_print()) { place } else { "{before}file://{path}" }
 }
 
 fn is_in_node(place: Str) -> Bool { place.contains("node:") or place.contains("(<anonymous>)") }

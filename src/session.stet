@@ -48,6 +48,7 @@ pub fn Run.describe_count(self) -> Text { (@keys_sent - @keys_ignored).with_noun
 // - `final_report`: the crash report that it ended with.
 type Session {
   launch: read Launch,
+  scratch_path: Text,
   scratch_name: Text,
   terminal: Terminal,
   habit: Habit = :unknown,
@@ -83,11 +84,19 @@ pub fn run(launch: Launch, files: Fixture, sequence: [Key]) -> Run {
 
   files.with_copy(scratch => {
     // A program sees its folder by its real path, which $TMPDIR may not be.
-    scratch_name = io.real_path(scratch)
-    terminal = Terminal.start(launch, scratch, home: scratch_name)
+    scratch_path = io.real_path(scratch)
+    scratch_name = scratch_path.cut_last('/').1 else panic("a real path is absolute")
+    terminal = Terminal.start(launch, scratch, home: scratch_path)
     now = Clock.monotonic()
     starting_until = now + launch.pause() + launch.patience() * (start_factor - 1)
-    var session = Session { launch, scratch_name, terminal, starting_until, alive_at: now }
+    var session = Session {
+      launch,
+      scratch_path,
+      scratch_name,
+      terminal,
+      starting_until,
+      alive_at: now,
+    }
 
     (seeming, keys_sent) = session.play(sequence)
     outcome = session.confirm(seeming)
@@ -329,7 +338,9 @@ fn Session.verdict(edit self) -> Outcome? {
       and ending == judged
       and last Transcript.final_report returned report
       and match report {
-        some(counted) => site == counted.site.replace((old self).scratch_name, ".")
+        some(counted) => site == counted.site
+          .replace((old self).scratch_path, ".")
+          .replace((old self).scratch_name, ".")
         none => site is none
       }
   }
@@ -350,7 +361,9 @@ fn Session.verdict(edit self) -> Outcome? {
 
   @final_report = @terminal.transcript.final_report(@alive_at)
 
-  // Each copy has its own folder, which mustn't make its failure one of a kind.
-  site = @final_report.map(report => report.site.replace(@scratch_name, "."))
+  // Each copy has its own folder, which mustn't make its failure one of a kind. If its path has a
+  // space in it, the report's place may have only the end of that path.
+  site =
+    @final_report.map(report => report.site.replace(@scratch_path, ".").replace(@scratch_name, "."))
   outcomes.judge(ending, site, @launch.crash_codes)
 }
