@@ -255,6 +255,59 @@ test "a failure in a standard library goes by the call to it, and not by the way
   expect first != other_call and first == other_way
 }
 
+table Overflow                              | report: Str | frame: Str | library: Str {
+  python_limit                              | "Traceback (most recent call last):\nFRAMESRecursionError: maximum depth"
+    | "  File \"/app/ui.py\", line LINE, in f\n"
+    | "  File \"/lib/python3.11/re.py\", line LINE, in f\n"
+  go_limit                                  | "fatal error: stack overflow\n\ngoroutine 1 [running]:\nFRAMES"
+    | "main.f()\n\t/app/ui.go:LINE +0x1d\n" | "fmt.f()\n\t/go/src/fmt/print.go:LINE +0x1d\n"
+  java_limit                                | "Exception in thread \"main\" java.lang.StackOverflowError\nFRAMES"
+    | "\tat Ui.f(Ui.java:LINE)\n"           | "\tat java.base/java.lang.String.f(String.java:LINE)\n"
+  node_limit                                | "RangeError: Maximum call stack size exceeded\nFRAMES\nNode.js v22"
+    | "    at f (/app/ui.js:LINE:9)\n"      | "    at f (node:util:LINE:9)\n"
+  asan_limit                                | "FRAMES\nSUMMARY: AddressSanitizer: stack-overflow /app/ui.c:INNERMOST in f"
+    | "    #0 0x55c4 in f /app/ui.c:LINE\n"
+    | "    #0 0x7f12 in f /src/libsanitizer/format.inc:LINE\n"
+}
+
+// Returns the site for a stack of calls on these lines, with the innermost first. Those from 100 on
+// are in a library.
+fn Overflow.site(self, lines: [Int]) -> Text? {
+  var frames =
+    lines.map(line => (if line < 100 { @frame } else { @library }).replace("LINE", "{line}"))
+  if self is :python_limit { frames.reverse() }
+  site_in([@report.replace("FRAMES", frames.join("")).replace("INNERMOST", "{lines[0]}")])
+}
+
+// Returns three turns of a recursion, less its last few calls.
+fn turns(cycle: [Int], missing: Size) -> List<Int> { (cycle + cycle + cycle)[missing..] }
+
+const cycles: List<List<Int>> = [
+  [31],
+  [32, 33],
+  [36, 34, 35],
+  [37, 38, 37, 39],
+  [40, 140],
+  [141, 142],
+]
+
+const helpers: List<List<Int>> = [[], [20], [120], [121, 121, 21]]
+
+test "a stack overflow goes by the recursion, wherever the stack ran out" {
+  overflow = each(Overflow.all)
+  callers: List<Int> = [11, 12, 11, 13]
+  sites = cycles.map(cycle => overflow.site(turns(cycle, 0) + callers))
+  expect Set.of(sites).size == cycles.size and not sites.has(none)
+  for at, cycle in cycles {
+    for missing in 0..cycle.size {
+      // A library's own recursion doesn't call the program's helpers.
+      for helper in helpers.first_items(if cycle[0] < 100 { helpers.size } else { 1 }) {
+        expect overflow.site(helper + turns(cycle, missing) + callers) == sites[at]
+      }
+    }
+  }
+}
+
 test "what's on the screen is no part of a place" {
   reporter = each(Reporter.all)
   screen = each("> abc", "\u{1b}[1mabc", "3/12", "Meet\n  at noon\n", "    at 12:30", " ^\n")
