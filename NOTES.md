@@ -52,7 +52,7 @@ The first two are exceptions to rule 3, the third is one to rule 7, and the last
   and isn't a crash report if it has no other. A value that Node throws goes by where it was thrown.
 - A report's place is its innermost frame. If that's in a standard library, the program's call is a
   part of it, as in `random.py:373 from ui.py:12`. A wrapped exception goes by the outer one,
-  but a panic goes by the first.
+  but a panic goes by the first. A stack overflow goes by one of the calls that repeat.
 - While a report counts, the run's end waits out the patience, even if the program is asking for a
   key. So do Ctrl-C, Ctrl-\, Ctrl-Z, and Ctrl-D in line mode. A further report in that time gets its
   own patience, but one after that doesn't.

@@ -60,7 +60,21 @@ data Frame { place: Text, is_library: Bool }
 
 // Returns the place of a stack whose innermost frame is first. Many different bugs end on the same
 // line of a library, so the program's call is a part of such a place.
-fn place_of(stack: [Frame]) -> Text? { "{(try stack.first()).place}{called_from(stack)}" }
+fn place_of(stack: [Frame], is_overflow: Bool = false) -> Text? {
+  if is_overflow and recursion_in(stack) is some(place) { return place }
+  "{(try stack.first()).place}{called_from(stack)}"
+}
+
+// Where a stack runs out is a matter of chance, so this picks among the calls that repeat, by name.
+fn recursion_in(stack: [Frame]) -> Text? {
+  var counts = Map<Text, Int>()
+  for frame in stack { counts.increment(frame.place) }
+  from = try stack.find_min_by(frame => -counts[frame.place])
+  to = stack.find_last_where(frame => frame.place == stack[from].place) else panic("it's at `from`")
+  repeated = stack[from..to].filter(frame => counts[frame.place] > 1)
+  chosen = try repeated.min_by(frame => (frame.is_library, frame.place[..]))
+  if chosen.is_library { "{chosen.place}{called_from(stack)}" } else { chosen.place }
+}
 
 fn called_from(stack: [Frame]) -> Text {
   at = stack.find_where(frame => not frame.is_library) else return ""
@@ -73,7 +87,13 @@ fn sanitizer(lines: [Str]) -> Text? {
 
   // Leaks are reported when a program quits normally.
   if summary.contains(" leaked in ") { return none }
-  "{summary.trim()}{called_from(lines[..at].filter_map(line => sanitizer_frame(line)))}"
+  stack = lines[..at].filter_map(line => sanitizer_frame(line))
+  if summary.cut_text(" stack-overflow ") is (tool, some(_))
+      and recursion_in(stack) is some(place) {
+    return "{tool} stack-overflow at {place}"
+  }
+
+  "{summary.trim()}{called_from(stack)}"
 }
 
 const c_libraries: List<Text> = [
@@ -162,7 +182,9 @@ fn last_traceback(lines: [Str]) -> Raised? {
     below = lines[at + 1..]
     if behind_margin(try below.first()) is not none { continue }
     end = try below.find_where(line => not line.starts_with(" "))
-    return Raised { exception: exception_name(below[end]), place: try python_place(below[..end]) }
+    exception = exception_name(below[end])
+    place = try python_place(below[..end], is_overflow: exception == "RecursionError")
+    return Raised { exception, place }
   }
 
   none
@@ -170,8 +192,8 @@ fn last_traceback(lines: [Str]) -> Raised? {
 
 fn exception_name(line: Str) -> Str { line.cut(':').0.trim() }
 
-fn python_place(lines: [Str]) -> Text? {
-  place_of(lines.filter_map(line => python_frame(line)).reversed())
+fn python_place(lines: [Str], is_overflow: Bool = false) -> Text? {
+  place_of(lines.filter_map(line => python_frame(line)).reversed(), is_overflow)
 }
 
 fn python_frame(line: Str) -> Frame? {
@@ -248,11 +270,12 @@ fn is_go_heading(line: Str) -> Bool {
 fn go(lines: [Str]) -> Text? {
   heading = try lines.find_where(line => is_go_heading(line))
   (_, goroutines) = try after(lines[heading + 1..], "goroutine ")
+  is_overflow = lines[heading].ends_with("fatal error: stack overflow")
   for goroutine in goroutines.split_where(line => line.is_blank()) {
     // The frames above a panic only ran because of it, as when it's caught and raised again.
     first_panic = goroutine.find_last_where(line => line.starts_with("panic(")) else 0
     stack = go_frames(goroutine[first_panic..]).filter(frame => not is_go_runtime(frame))
-    if place_of(stack) is some(place) { return "panic at {place}" }
+    if place_of(stack, is_overflow) is some(place) { return "panic at {place}" }
   }
 
   "panic at {(try go_frames(goroutines).first()).place}"
@@ -290,7 +313,8 @@ fn java(lines: [Str]) -> Text? {
 
   // An OutOfMemoryError may have no frames.
   stack = frames_at(below, is_in_java)
-  if place_of(stack) is some(place) { "{exception} at {place}" } else { exception }
+  is_overflow = exception == "java.lang.StackOverflowError"
+  if place_of(stack, is_overflow) is some(place) { "{exception} at {place}" } else { exception }
 }
 
 fn is_in_java(place: Str) -> Bool {
@@ -305,8 +329,12 @@ fn node(lines: [Str]) -> Text? {
   caret = above.find_last_where(line => line.has('^') and line.replace("^", "").is_blank())
   start =
     caret else above.find_last_where(line => not is_frame(line) and thrown_at(line) is not none)
-  stack = frames_at(above[(start else 0)..], is_in_node)
-  if place_of(stack) is some(place) { return "uncaught error at {with_url_decoded(place)}" }
+  report = above[(start else 0)..]
+  stack = frames_at(report, is_in_node)
+  is_overflow = report.any(line => line.contains("Maximum call stack size exceeded"))
+  if place_of(stack, is_overflow) is some(place) {
+    return "uncaught error at {with_url_decoded(place)}"
+  }
 
   // Only an Error has frames.
   places = above[..(caret else above.size)].filter_map(line => thrown_at(line))
