@@ -65,6 +65,24 @@ data Wait { awaited: Awaited, sent: Size = 0, to_read: Size = 0, pause: Duration
 
 const after_last_key = Wait { awaited: :nothing, pause: last_pause }
 
+// Whether this is the verdict on how the program ended, if it has been found to have ended.
+spec fn keeps_verdict(outcome: Outcome?) -> Bool {
+  every outcomes.judge returned judged {
+    outcome == some(judged) and judged is :quit | :failed(:signal(_) | :exit(_))
+  }
+}
+
+// Whether it's also no quit, crash or freeze that the rules didn't give.
+spec fn follows_rules(outcome: Outcome?) -> Bool {
+  keeps_verdict(outcome) and match outcome {
+    some(:quit | :failed(:signal(_) | :exit(_))) => any outcomes.judge returned judged {
+      outcome == some(judged)
+    }
+    some(:failed(failure)) => any pacing.freeze returned some(judged) { judged == failure }
+    else => true
+  }
+}
+
 pub fn run(launch: Launch, files: Fixture, sequence: [Key]) -> Run {
   // A quit or a crash is always `judge`'s verdict, and anything else has waited for a slow exit.
   claim if succeeds and result.outcome is :quit | :failed(:signal(_) | :exit(_)) {
@@ -74,6 +92,10 @@ pub fn run(launch: Launch, files: Fixture, sequence: [Key]) -> Run {
   claim if succeeds and result.outcome is :survived | :failed(:spinning | :stuck) {
     Session.wait_out_report returned none
   }
+
+  // Once the program has ended, nothing takes the place of that verdict, unless the hunt is
+  // stopped.
+  claim if succeeds and result.outcome is not :interrupted { keeps_verdict(result.outcome) }
 
   // A freeze is always `pacing.freeze`'s verdict, so its claims cover every run.
   claim if succeeds and result.outcome is :failed(failure) and failure is :spinning | :stuck {
@@ -120,6 +142,8 @@ fn Run.end_at(edit self, report: Report) {
 
 // Returns how the run ended, and after how many keys.
 fn Session.play(edit self, sequence: [Key]) -> (Outcome, Size) {
+  claim if succeeds { follows_rules(result.0) }
+
   if @settle(Wait { awaited: :start, pause: @launch.pause() }) is some(end) { return (end, 0) }
   @note_layout(0)
   for index, key in sequence {
@@ -138,6 +162,12 @@ fn Session.confirm(edit self, seeming: Outcome) -> Outcome {
     Session.wait_out_report returned none
   }
 
+  claim if succeeds {
+    keeps_verdict(result) and (result == seeming or follows_rules(result))
+  }
+
+  claim if succeeds and seeming is :quit | :failed(:signal(_) | :exit(_)) { result == seeming }
+
   if seeming is :survived | :failed(:spinning | :stuck) {
     @wait_out_report() else seeming
   } else {
@@ -148,6 +178,8 @@ fn Session.confirm(edit self, seeming: Outcome) -> Outcome {
 // Gives the program the rest of its patience to die of a crash report, and of any that it prints in
 // the next patience. Returns none if it's still running, which is at once if there's no report.
 fn Session.wait_out_report(edit self) -> Outcome? {
+  claim if succeeds { follows_rules(result) }
+
   patience = @launch.patience()
   latest = Clock.monotonic() + patience
   while @terminal.transcript.recent_report(@alive_at) is some(report)
@@ -171,6 +203,8 @@ fn Session.note_layout(edit self, keys_sent: Size) {
 
 // Returns none if the program is ready for another key.
 fn Session.press(edit self, key: Key, position: Size) -> Outcome? {
+  claim if succeeds { follows_rules(result) }
+
   bytes = key.encode(@terminal.screen)
 
   // A key that can't be seen to be read has to count as read, and might cut a crash short.
@@ -206,6 +240,8 @@ fn bytes_passed_on(bytes: [u8], modes: exec.TerminalModes) -> Size {
 
 // A program that keeps reading some file seems to take each key, so at the end, look.
 fn Session.check_all_read(edit self) -> Outcome? {
+  claim if succeeds { follows_rules(result) }
+
   var unread = @terminal.count_unread()
   if unread == 0 { return none }
   while unread > 0 {
@@ -223,6 +259,8 @@ fn waiting_out(unread: Size) -> Wait {
 
 // Watches the program until it's ready for a key, and then returns none, or until the run is over.
 fn Session.settle(edit self, first: Wait) -> Outcome? {
+  claim if succeeds { follows_rules(result) }
+
   var wait = first
   loop {
     overdue = match @watch(wait) {
@@ -244,6 +282,10 @@ fn Session.settle(edit self, first: Wait) -> Outcome? {
 type Watched = ready | ended(Outcome) | overdue(Overdue)
 
 fn Session.watch(edit self, wait: Wait) -> Watched {
+  claim if succeeds {
+    follows_rules(if result is :ended(outcome) { outcome } else { none })
+  }
+
   started = Clock.monotonic()
   reads_before = @terminal.reads_seen
   var read_goal = @bytes_read + wait.to_read, replies = @terminal.reply_bytes
@@ -345,6 +387,7 @@ fn Session.verdict(edit self) -> Outcome? {
       }
   }
 
+  claim if succeeds { follows_rules(result) }
   claim if succeeds {
     if result is some(outcome) {
       last outcomes.judge returned judged and judged == outcome
