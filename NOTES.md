@@ -1,7 +1,8 @@
 # Notes
 
 ## Open questions about the spec
-The first two are exceptions to rule 3, the third is one to rule 7, and the last is about rule 9.
+The first two are exceptions to rule 3, the next three are failures that a hunt misses, and the last
+is about rule 9.
 - **Should keys be slowed down, to see whether a report came before or after a read?** A program is
   watched from outside, so if it prints a report and reads a waiting key within a few milliseconds,
   the order doesn't show. The report then counts, and an exit with an error code is a crash. That
@@ -14,9 +15,17 @@ The first two are exceptions to rule 3, the third is one to rule 7, and the last
 - **Should a bare `ValueError: bad` count as a report?** That's all that Python prints with
   `sys.tracebacklimit = 0`. It's a quit unless `--crash-code 1` is given, since a program's own
   parting message looks the same. Counting it would make crashes of those quits.
+- **Should a crash count if something catches it and then exits?** Only a runtime's own report is
+  known. So Rich's boxed traceback is a quit, and so is a panic that Go code recovers and prints in
+  its own words, unless `--crash-code` is given. A wrapper script that goes on to exit with 0 hides
+  any crash. The alternative is to learn each framework's report, and to watch how children end.
+- **Should a program be called frozen if it reads its keys but no longer answers them?** It isn't, so
+  a deadlock is missed if another thread goes on reading. The alternative is to call some number of
+  keys with no output a freeze, which a password prompt would meet too.
 - **Should a report's message tell kinds apart when its place can't?** Node names only its own files
-  for a rejected string or an unhandled stream error, so such bugs share a kind. Messages often hold
-  what was typed, so going by them would split one bug into many kinds, and stop it from shrinking.
+  for a rejected string or an unhandled stream error, and so does Rust for a few panics, such as a
+  capacity overflow. Such bugs share a kind. Messages often hold what was typed, so going by them
+  would split one bug into many kinds, and stop it from shrinking.
 
 ## Rules that must always hold
 1. A shorter sequence is accepted only if it fails in the same way on every one of several runs.
@@ -35,10 +44,13 @@ The first two are exceptions to rule 3, the third is one to rule 7, and the last
 
 ## Other rules
 - A key is sent once the last one has been read and all of the program's threads are asleep. There's
-  at least 60 ms after Esc, and 40 ms after the last key.
+  at least 60 ms after Esc.
 - A program has five times the patience to leave line mode or read a key. One that never sleeps costs
   one patience in each run, and is then sent a key every 20 ms. One that prints in line mode and then
   sleeps for half a second is sent keys, even if that was a banner, so its cases may begin with Enter.
+- Each key costs a whole patience if /proc doesn't show it being read, as when tmux's server reads it.
+- A run ends once all of its keys are read, 40 ms have passed and the program is asleep. So the case
+  of a later crash ends with keys that only pass the time, or needs `--pause`.
 - The terminal answers queries, such as where the cursor is. Leaving an answer unread isn't a freeze.
 - Ctrl-S isn't sent while the terminal would take it as "stop output". A program that suspends
   itself is continued.
@@ -51,8 +63,8 @@ The first two are exceptions to rule 3, the third is one to rule 7, and the last
 - A Python exception group goes by its first member that isn't a KeyboardInterrupt or a SystemExit,
   and isn't a crash report if it has no other. A value that Node throws goes by where it was thrown.
 - A report's place is its innermost frame. If that's in a standard library, the program's call is a
-  part of it, as in `random.py:373 from ui.py:12`. A wrapped exception goes by the outer one,
-  but a panic goes by the first. A stack overflow goes by one of the calls that repeat.
+  part of it, as in `random.py:373 from ui.py:12`, except in Rust. A wrapped exception goes by the
+  outer one, but a panic goes by the first. A stack overflow goes by one of the calls that repeat.
 - While a report counts, the run's end waits out the patience, even if the program is asking for a
   key. So do Ctrl-C, Ctrl-\, Ctrl-Z, and Ctrl-D in line mode. A further report in that time gets its
   own patience, but one after that doesn't.
