@@ -9,6 +9,7 @@ pub type Side = Int where 1 <= it <= 1000
 // This is up to an hour.
 pub type Milliseconds = Int where 0 <= it <= 3_600_000
 pub type Patience = Milliseconds where it > 0
+pub type Linger = Milliseconds where it >= 40
 
 // `program` is a name in PATH or an absolute path, since a copy doesn't start in the user's folder.
 // `files` is the absolute path of a folder whose contents each copy starts with.
@@ -20,6 +21,7 @@ pub data Launch {
   rows: Side = 24,
   patience_ms: Patience = 2000,
   pause_ms: Milliseconds = 0,
+  linger_ms: Linger = 40,
   crash_codes: List<ErrorCode> = [],
 }
 
@@ -28,3 +30,5 @@ pub Launch is Json
 pub fn Launch.patience(self) -> Duration { Duration.from_ms(@patience_ms) }
 
 pub fn Launch.pause(self) -> Duration { Duration.from_ms(@pause_ms) }
+
+pub fn Launch.linger(self) -> Duration { Duration.from_ms(@linger_ms) }

@@ -35,6 +35,7 @@ data HuntOptions {
   repeats: Repeats = 3,  // how many runs of a shorter sequence have to fail alike
   patience: Patience = 2s,  // how long a key may go unanswered before that's a freeze
   pause: Pause = 0s,  // the least time between keys
+  linger: Linger = 40ms,  // how long a copy is watched after its last key is read
   crash_codes: List<ErrorCode>,  // an exit code that means a crash
   columns: Side = 80,  // the terminal's width
   rows: Side = 24,  // the terminal's height
@@ -48,6 +49,7 @@ type Positive = Int where 1 <= it <= 1_000_000_000
 type Word = Text where keys.typing(it) is not none, "can't have a control character"
 type Patience = Duration where 1ms <= it <= 1h, "has to be from 1ms to 1h"
 type Pause = Duration where 0s <= it <= 1h, "has to be from 0s to 1h"
+type Linger = Duration where 40ms <= it <= 1h, "has to be from 40ms to 1h"
 
 Command is cli.Cli
 
@@ -84,6 +86,7 @@ fn plan_for(program: Str, arguments: [Text], options: HuntOptions) -> Plan {
     rows: options.rows,
     patience_ms: options.patience.ms(),
     pause_ms: options.pause.ms(),
+    linger_ms: options.linger.ms(),
     crash_codes: options.crash_codes,
   }
 

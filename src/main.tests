@@ -20,6 +20,14 @@ test "list shows the saved cases" with scenarios {
   })
 }
 
+test "a linger has to be from 40ms to 1h" with scenarios {
+  with_case(case_with("[]").replace(`"program"`, `"linger_ms":39,"program"`), () => {
+    expect run_command("list").stderr.contains("isn't a case")
+    result = run_command("hunt --linger {each("0s", "39ms", "3601s")} cat")
+    expect result.exit_code == 2 and result.stderr.contains("has to be from 40ms to 1h")
+  })
+}
+
 test "a case that has half of a special key is refused" with scenarios {
   with_case(case_with(each(`[{"paste":"\u001b["}]`, `[{"char":"\u001b"}]`)), () => {
     result = run_command("list")

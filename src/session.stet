@@ -72,15 +72,21 @@ spec fn keeps_verdict(outcome: Outcome?) -> Bool {
   }
 }
 
-// Whether it's also no quit, crash or freeze that the rules didn't give.
+// Whether it's also no quit, crash or freeze that the rules didn't give, and no early survival.
 spec fn follows_rules(outcome: Outcome?) -> Bool {
   keeps_verdict(outcome) and match outcome {
     some(:quit | :failed(:signal(_) | :exit(_))) => any outcomes.judge returned judged {
       outcome == some(judged)
     }
     some(:failed(failure)) => any pacing.freeze returned some(judged) { judged == failure }
+    some(:survived) => false
     else => true
   }
+}
+
+// Whether the program was found to be running this long after it was last seen to read a key.
+spec fn Session.has_outlasted(self, linger: Duration) -> Bool {
+  @alive_at >= @terminal.read_at + linger
 }
 
 pub fn run(launch: Launch, files: Fixture, sequence: [Key]) -> Run {
@@ -91,6 +97,11 @@ pub fn run(launch: Launch, files: Fixture, sequence: [Key]) -> Run {
 
   claim if succeeds and result.outcome is :survived | :failed(:spinning | :stuck) {
     Session.wait_out_report returned none
+  }
+
+  // Only a program that has outlasted its linger is said to be still running.
+  claim if succeeds and result.outcome is :survived {
+    any Session.play(session, _) returned _ { session.has_outlasted(launch.linger()) }
   }
 
   // Once the program has ended, nothing takes the place of that verdict, unless the hunt is
@@ -142,7 +153,13 @@ fn Run.end_at(edit self, report: Report) {
 
 // Returns how the run ended, and after how many keys.
 fn Session.play(edit self, sequence: [Key]) -> (Outcome, Size) {
-  claim if succeeds { follows_rules(result.0) }
+  claim if succeeds {
+    if result.0 is :survived {
+      keeps_verdict(result.0) and @has_outlasted((old self).launch.linger())
+    } else {
+      follows_rules(result.0)
+    }
+  }
 
   if @settle(Wait { awaited: :start, pause: @launch.pause() }) is some(end) { return (end, 0) }
   @note_layout(0)

@@ -28,6 +28,7 @@ const unread_mark = FileTime.from_seconds(0)
 // - `shows_reads`: whether its access time can be relied on.
 // - `bytes_printed`, `reply_bytes`: totals of its output, and of the answers to its queries.
 // - `reads_seen`: how many looks have found that it had read more of its keys.
+// - `read_at`: when the last of those looks was.
 pub type Terminal {
   child: exec.Child,
   master: net.ConnId,
@@ -42,6 +43,7 @@ pub type Terminal {
   pub readonly bytes_printed: Int = 0,
   pub readonly reply_bytes: Int = 0,
   pub readonly reads_seen: Int = 0,
+  pub readonly read_at: MonotonicTime = MonotonicTime.distant_past(),
 }
 
 fn start_options(launch: Launch, scratch: Path, home: Str) -> exec.Start {
@@ -140,6 +142,7 @@ pub fn Terminal.check_reading(edit self) {
   if details.accessed != unread_mark {
     @transcript.note_read()
     @reads_seen += 1
+    @read_at = Clock.monotonic()
     if @has_backlog { @mark_unread() }
   }
 
