@@ -41,6 +41,7 @@ is about rule 9.
 9. Failures are of one kind if they have the same signal or exit code and the same place in their
    crash reports, or are the same sort of freeze. Silent segmentation faults are all one kind.
 10. Copies aren't confined. Each gets a scratch folder, and can do all that the program can.
+11. A program that crashes within the linger of its last key is never said to be still running.
 
 ## Other rules
 - A key is sent once the last one has been read and all of the program's threads are asleep. There's
@@ -49,8 +50,13 @@ is about rule 9.
   one patience in each run, and is then sent a key every 20 ms. One that prints in line mode and then
   sleeps for half a second is sent keys, even if that was a banner, so its cases may begin with Enter.
 - Each key costs a whole patience if /proc doesn't show it being read, as when tmux's server reads it.
-- A run ends once all of its keys are read, 40 ms have passed and the program is asleep. So the case
-  of a later crash ends with keys that only pass the time, or needs `--pause`.
+- A run ends once all of its keys are read, the linger has passed and the program is asleep. So the
+  case of a later crash may end with keys that only pass the time. A linger above 40 ms begins once
+  the terminal's input is found empty, which is 40 ms or more after the last key.
+- A run with no keys lingers too, so a program that quits by itself in that time can't be hunted.
+- A line that hasn't been ended can't be read, so the linger doesn't wait for that. It begins again
+  if the program leaves line mode in time, and reads the line.
+- Work that begins later in the linger is a freeze only if it goes on for a patience after its end.
 - The terminal answers queries, such as where the cursor is. Leaving an answer unread isn't a freeze.
 - Ctrl-S isn't sent while the terminal would take it as "stop output". A program that suspends
   itself is continued.

@@ -20,6 +20,7 @@ const escape_pause = 60ms
 const delivery_pause = 2ms
 
 // A program that works on a timer, as many draw their frames, may fail a moment after its last key.
+// This is the shortest linger, and it passes before any keys that are left are counted.
 const last_pause = 40ms
 
 // The longest time between two looks at the program.
@@ -169,8 +170,25 @@ fn Session.play(edit self, sequence: [Key]) -> (Outcome, Size) {
     if @terminal.bytes_printed > printed { @note_layout(index + 1) }
   }
 
-  end = @settle(after_last_key) else @check_all_read()
+  end = @settle(after_last_key) else @check_all_read() else @linger()
   (end else :survived, sequence.size)
+}
+
+// Watches for what's left of the linger, once the terminal has no keys for the program to read.
+fn Session.linger(edit self) -> Outcome? {
+  claim if succeeds { follows_rules(result) }
+  claim if succeeds and result is none { @has_outlasted((old self).launch.linger()) }
+
+  // Not every read shows, so a linger that the last pause hasn't covered counts from now.
+  linger = @launch.linger()
+  start = if linger > last_pause { Clock.monotonic() } else { MonotonicTime.distant_past() }
+  loop {
+    // A line that wasn't ended can still be read, if the program leaves line mode.
+    deadline = max(start, @terminal.read_at) + linger
+    if @alive_at >= deadline { return none }
+    if @wait_until(deadline) is some(end) { return end }
+    if @settle(Wait { awaited: :nothing, pause: 0s }) is some(end) { return end }
+  }
 }
 
 // A program that seems to be running or frozen may be on its way out after a crash report.
@@ -201,12 +219,21 @@ fn Session.wait_out_report(edit self) -> Outcome? {
   latest = Clock.monotonic() + patience
   while @terminal.transcript.recent_report(@alive_at) is some(report)
       and report.printed_at <= latest {
-    while @alive_at <= report.printed_at + patience {
-      @terminal.wait_for_output(max_nap)
-      if tasks.is_canceled() { return :interrupted }
-      if @verdict() is some(outcome) { return outcome }
-      _ = @sample()
-    }
+    if @wait_until(report.printed_at + patience) is some(end) { return end }
+  }
+
+  none
+}
+
+// Waits for the program to end. Returns none once it's found to be running after the deadline.
+fn Session.wait_until(edit self, deadline: MonotonicTime) -> Outcome? {
+  claim if succeeds { follows_rules(result) }
+
+  while @alive_at <= deadline {
+    @terminal.wait_for_output(max_nap)
+    if tasks.is_canceled() { return :interrupted }
+    if @verdict() is some(outcome) { return outcome }
+    _ = @sample()
   }
 
   none
