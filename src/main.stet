@@ -117,6 +117,10 @@ fn run_hunt(plan: Plan) -> u8 {
     "{runs} saw {report.shapes.with_noun("layout shape", "layout shapes")}, and {report.hits} failed."
   )
   for line in cases.summarize(report.saved) { print(line) }
+  if report.saved.any(saved => saved.case.status is :unrepeatable) {
+    Log.line("A failure didn't repeat. If it comes a moment after its key, try a longer --linger.")
+  }
+
   if report.hits > 0 { failure_code } else { 0 }
 }
 

@@ -35,6 +35,7 @@ expect_hunt_finds() {
   rm -rf crashes
   expect_exit 1 "$PROGRAM" hunt --seed 1 --runs 24 --max-keys 12 --jobs 24 --word /find \
     --word s --linger 500ms ./timers "$1"
+  if grep -q -- --linger out; then fail "a linger was suggested for no reason: $(cat out)"; fi
   expect_exit 0 "$PROGRAM" list
   [ "$(grep -v '\.json$' out)" = "SIGSEGV
   $2" ] || fail "expected one case, $2, in: $(cat out)"
@@ -44,4 +45,14 @@ expect_hunt_finds() {
 
 expect_hunt_finds search '/ a'
 expect_hunt_finds save s
+
+# This fails in two ways, once each. The two cases bring one suggestion, on standard error.
+cat > app <<END
+stty -icanon -echo -isig; echo ready; head -c 1 >/dev/null
+for signal in 6 11; do mkdir "$PWD/once.\$signal" 2>/dev/null && kill -\$signal \$\$; done
+END
+expect_exit 1 sh -c '"$PROGRAM" hunt --seed 1 --runs 9 --max-keys 3 -o rare sh "$PWD/app" 2> errors'
+[ "$(grep -l unrepeatable rare/*/*.json | wc -l)" = 2 ] || fail "expected two cases in: $(cat out)"
+[ "$(grep -c -- --linger errors)" = 1 ] || fail "expected one suggestion in: $(cat errors)"
+if grep -q -- --linger out; then fail "the suggestion is on standard output: $(cat out)"; fi
 expect_tidy
