@@ -23,6 +23,7 @@ pub data Launch {
   pause_ms: Milliseconds = 0,
   linger_ms: Linger = 40,
   crash_codes: List<ErrorCode> = [],
+  quit_codes: List<ErrorCode> = [],
 }
 
 pub Launch is Json

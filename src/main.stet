@@ -37,6 +37,7 @@ data HuntOptions {
   pause: Pause = 0s,  // the least time between keys
   linger: Linger = 40ms,  // how long a copy is watched after its last key is read
   crash_codes: List<ErrorCode>,  // an exit code that means a crash
+  quit_codes: List<ErrorCode>,  // an exit code that always means a quit
   columns: Side = 80,  // the terminal's width
   rows: Side = 24,  // the terminal's height
 }
@@ -59,6 +60,7 @@ HuntOptions is cli.Cli {
   words as "--word TEXT"
   jobs as "-j --jobs"
   crash_codes as "--crash-code N"
+  quit_codes as "--quit-code N"
 }
 
 ReplayOptions is cli.Cli { program as "--program PROGRAM" }
@@ -88,6 +90,7 @@ fn plan_for(program: Str, arguments: [Text], options: HuntOptions) -> Plan {
     pause_ms: options.pause.ms(),
     linger_ms: options.linger.ms(),
     crash_codes: options.crash_codes,
+    quit_codes: options.quit_codes,
   }
 
   words = options.words.map(word => keys.typing(word) else panic("a Word can be typed"))

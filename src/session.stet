@@ -440,6 +440,11 @@ fn Session.verdict(edit self) -> Outcome? {
     }
   }
 
+  // An exit with a code that the user named as a quit never counts as a crash.
+  claim if succeeds and last Terminal.ending returned some(:exited(code)) {
+    if (old self).launch.quit_codes.any(named => named == code) { result is :quit }
+  }
+
   now = Clock.monotonic()
   ending = @terminal.ending() else {
     @alive_at = now
