@@ -35,13 +35,14 @@ is about rule 9.
 5. Every copy starts fresh, and leaves no process or scratch folder behind.
 6. The same seed tries the same keys, if the program answers in the same way.
 7. A program that reports a crash and then dies of it within the patience is never said to have quit
-   or to be still running.
+   or to be still running, unless it exits with a code that `--quit-code` names.
 8. An exit code alone isn't a crash, unless `--crash-code` names it or it's how a shell reports a
    fault, such as 139.
 9. Failures are of one kind if they have the same signal or exit code and the same place in their
    crash reports, or are the same sort of freeze. Silent segmentation faults are all one kind.
 10. Copies aren't confined. Each gets a scratch folder, and can do all that the program can.
 11. A program that crashes within the linger of its last key is never said to be still running.
+12. An exit with a code that `--quit-code` names never counts as a crash.
 
 ## Other rules
 - A key is sent once the last one has been read and all of the program's threads are asleep. There's

@@ -27,29 +27,38 @@ fn is_fault(signal: Int) -> Bool { signal is 4..=8 | 11 | 31 }
 // The exit codes by which a shell reports those.
 spec fn is_shell_fault(code: Int) -> Bool { code is 132..=136 | 139 | 159 }
 
-// Tells a crash from a quit. `crash_codes` are the exit codes that the user calls crashes.
-pub fn judge(ending: Ending, site: Text?, crash_codes: [ErrorCode]) -> Outcome {
+// Tells a crash from a quit. The user names the exit codes that are crashes, and that are quits.
+pub fn judge(
+  ending: Ending,
+  site: Text?,
+  crash_codes: [ErrorCode],
+  quit_codes: [ErrorCode],
+) -> Outcome {
   claim result is :quit | :failed(:signal(_)) | :failed(:exit(_))
 
   // Quitting normally never counts as a crash, whatever the program printed.
   claim if ending is :exited(0) | :killed(1 | 2 | 3 | 15) { result is :quit }
+  claim if ending is :exited(code) and quit_codes.any(named => named == code) { result is :quit }
 
   // Nor does giving up with an error code, unless something else says that it crashed.
   claim if ending is :exited(code) and not is_shell_fault(code) {
     if site is none and not crash_codes.any(named => named == code) { result is :quit }
   }
 
-  // No crash is taken for a quit.
+  // No crash is taken for a quit, unless the user named its exit code as one.
   claim if ending is :killed(signal) and signal is not 1 | 2 | 3 | 15 {
     result == :failed(:signal(Crash { number: signal, site }))
   }
 
-  claim if ending is :exited(code) and is_shell_fault(code) {
+  claim if ending is :exited(code)
+      and is_shell_fault(code)
+      and quit_codes.all(named => named != code) {
     result is :failed(:signal(crash)) and crash.number == code - 128 and crash.site == site
   }
 
   claim if ending is :exited(code) and code != 0 and not is_shell_fault(code) {
-    if site is not none or crash_codes.any(named => named == code) {
+    if (site is not none or crash_codes.any(named => named == code))
+        and quit_codes.all(named => named != code) {
       result == :failed(:exit(Crash { number: code, site }))
     }
   }
@@ -58,6 +67,7 @@ pub fn judge(ending: Ending, site: Text?, crash_codes: [ErrorCode]) -> Outcome {
     :killed(signal) if is_request_to_stop(signal) => :quit
     :killed(signal) => :failed(:signal(Crash { number: signal, site }))
     :exited(0) => :quit
+    :exited(code) if quit_codes.any(named => named == code) => :quit
 
     // A wrapper script exits with 128 plus the signal that killed the real program.
     :exited(code) if code > 128 and is_fault(code - 128) =>

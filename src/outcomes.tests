@@ -1,5 +1,10 @@
-fn verdict(ending: Ending, site: Text? = none, crash_codes: [ErrorCode] = []) -> Text {
-  judge(ending, site, crash_codes).describe()
+fn verdict(
+  ending: Ending,
+  site: Text? = none,
+  crash_codes: [ErrorCode] = [],
+  quit_codes: [ErrorCode] = [],
+) -> Text {
+  judge(ending, site, crash_codes, quit_codes).describe()
 }
 
 test "the usual ways of quitting aren't crashes" {
@@ -17,5 +22,14 @@ test "faults, crash reports and named codes are" {
 }
 
 test "a fault is of one kind with or without a wrapper script" {
-  expect judge(:exited(139), none, []) == judge(:killed(11), none, [])
+  expect judge(:exited(139), none, [], []) == judge(:killed(11), none, [], [])
+}
+
+test "a quit code is a quit whatever was printed, and says nothing of other endings" {
+  quit_codes: List<ErrorCode> = [11, 130, 139]
+  site = "KeyError at srv.py:9"
+  expect verdict(:exited(each(11, 130, 139)), site, quit_codes: quit_codes) == "quit normally"
+  expect verdict(:exited(1), site, quit_codes: quit_codes) == "exit-1 ({site})"
+  expect verdict(:exited(134), quit_codes: quit_codes) == "SIGABRT"
+  expect verdict(:killed(11), quit_codes: quit_codes) == "SIGSEGV"
 }

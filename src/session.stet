@@ -418,8 +418,9 @@ fn Session.sample(edit self) -> (processes.Activity, Bool) {
 // Returns none while the program is running.
 fn Session.verdict(edit self) -> Outcome? {
   // It's judged by how it really ended, and by the report that the transcript says still counts.
-  claim before outcomes.judge(judged, site, crash_codes) {
+  claim before outcomes.judge(judged, site, crash_codes, quit_codes) {
     crash_codes == (old self).launch.crash_codes
+      and quit_codes == (old self).launch.quit_codes
       and last Terminal.ending returned some(ending)
       and ending == judged
       and last Transcript.final_report returned report
@@ -457,5 +458,5 @@ fn Session.verdict(edit self) -> Outcome? {
   // space in it, the report's place may have only the end of that path.
   site =
     @final_report.map(report => report.site.replace(@scratch_path, ".").replace(@scratch_name, "."))
-  outcomes.judge(ending, site, @launch.crash_codes)
+  outcomes.judge(ending, site, @launch.crash_codes, @launch.quit_codes)
 }
