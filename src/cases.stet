@@ -50,9 +50,15 @@ pub fn save(folder: Path, case: Case) -> Text {
 }
 
 pub fn load(file: Path) -> Case {
-  json.decode_strict<Case>(io.read(file)) catch json.Error(problem) {
+  case = json.decode_strict<Case>(io.read(file)) catch json.Error(problem) {
     fail error.other("{file} isn't a case: {problem}")
   }
+
+  if case.launch.clashing_code() is some(code) {
+    fail error.other("{file} isn't a case: {code} is in both crash_codes and quit_codes")
+  }
+
+  case
 }
 
 // Returns the cases in each of a folder's groups.

@@ -10,9 +10,13 @@ fn case_of(failure: Failure, typed: Str, status: Status = :shrunk) -> Case {
   Case { failure, status, launch: Launch { program: "/bin/app" }, keys: typed_keys }
 }
 
-test "a case is loaded as it was saved" (case: Case) {
+test "a case is loaded as it was saved, unless a code is in both of its lists" (case: Case) {
   _ = save("out", case)
-  expect load_all("out").map(saved => saved.case) == [case]
+  if Set.of(case.launch.crash_codes).has_any(Set.of(case.launch.quit_codes)) {
+    expect load_all("out") fails error.Error { .. }
+  } else {
+    expect load_all("out").map(saved => saved.case) == [case]
+  }
 }
 
 test "failures of one kind share a folder, and others don't" {

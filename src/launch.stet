@@ -33,3 +33,8 @@ pub fn Launch.patience(self) -> Duration { Duration.from_ms(@patience_ms) }
 pub fn Launch.pause(self) -> Duration { Duration.from_ms(@pause_ms) }
 
 pub fn Launch.linger(self) -> Duration { Duration.from_ms(@linger_ms) }
+
+// Returns an exit code that's named as both a crash and a quit. A launch that has one is refused.
+pub fn Launch.clashing_code(self) -> ErrorCode? {
+  @crash_codes.first_where(code => @quit_codes.has(code))
+}

@@ -1,5 +1,6 @@
 // crashkeys finds the shortest keys that crash or freeze a terminal program. README.md says how.
 import cli
+import error
 import io
 import sockets
 import unix
@@ -91,6 +92,10 @@ fn plan_for(program: Str, arguments: [Text], options: HuntOptions) -> Plan {
     linger_ms: options.linger.ms(),
     crash_codes: options.crash_codes,
     quit_codes: options.quit_codes,
+  }
+
+  if launch.clashing_code() is some(code) {
+    fail error.other("{code} can't be both a --crash-code and a --quit-code")
   }
 
   words = options.words.map(word => keys.typing(word) else panic("a Word can be typed"))

@@ -28,6 +28,28 @@ test "a linger has to be from 40ms to 1h" with scenarios {
   })
 }
 
+test "an exit code can't mean both a crash and a quit" with scenarios {
+  codes = `"crash_codes":[1,3],"quit_codes":[3,130],"program"`
+  with_case(case_with("[]").replace(`"program"`, codes), () => {
+    expect run_command("hunt --crash-code 1 --crash-code 3 --quit-code 3 --quit-code 130 cat")
+      == CommandResult {
+        exit_code: 2,
+        stderr: "crashkeys: 3 can't be both a --crash-code and a --quit-code\n",
+      }
+
+    result = run_command(each("list", "replay crashes/SIGSEGV/a.json"))
+    expect result.exit_code == 2 and result.stdout.is_empty()
+    expect result.stderr.contains("3 is in both crash_codes and quit_codes")
+  })
+}
+
+test "a quit code has to be from 1 to 255" with scenarios {
+  with_case(case_with("[]"), () => {
+    result = run_command("hunt --quit-code {each(0, 256)} cat")
+    expect result.exit_code == 2 and result.stderr.contains("--quit-code")
+  })
+}
+
 test "a case that has half of a special key is refused" with scenarios {
   with_case(case_with(each(`[{"paste":"\u001b["}]`, `[{"char":"\u001b"}]`)), () => {
     result = run_command("list")
