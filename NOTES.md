@@ -1,48 +1,34 @@
 # Notes
 
 ## Open questions about the spec
-The first two are exceptions to rule 3, the next three are failures that a hunt misses, and the last
-is about rule 9.
-- **Should keys be slowed down, to see whether a report came before or after a read?** A program is
-  watched from outside, so if it prints a report and reads a waiting key within a few milliseconds,
-  the order doesn't show. The report then counts, and an exit with an error code is a crash. That
-  takes a report in the middle of a paste, or one that comes late, with the next key already sent.
-  It happens on every run, so repeats don't filter it out. A `--pause` that outlasts the delay cures
-  the late report, but not the paste. Reading more of a paste doesn't show after a query, either.
-- **Should text that only looks like a report count?** It does, if it's printed after the last key
-  was read and the exit code isn't 0, as when a log viewer redraws a traceback as it's canceled. The
-  alternative is an option that names the exit codes that always mean a quit.
-- **Should a bare `ValueError: bad` count as a report?** That's all that Python prints with
-  `sys.tracebacklimit = 0`. It's a quit unless `--crash-code 1` is given, since a program's own
-  parting message looks the same. Counting it would make crashes of those quits.
-- **Should a crash count if something catches it and then exits?** Only a runtime's own report is
-  known. So Rich's boxed traceback is a quit, and so is a panic that Go code recovers and prints in
-  its own words, unless `--crash-code` is given. A wrapper script that goes on to exit with 0 hides
-  any crash. The alternative is to learn each framework's report, and to watch how children end.
-- **Should a program be called frozen if it reads its keys but no longer answers them?** It isn't, so
-  a deadlock is missed if another thread goes on reading. The alternative is to call some number of
-  keys with no output a freeze, which a password prompt would meet too.
-- **Should a report's message tell kinds apart when its place can't?** Node names only its own files
-  for a rejected string or an unhandled stream error, and so does Rust for a few panics, such as a
-  capacity overflow. Such bugs share a kind. Messages often hold what was typed, so going by them
-  would split one bug into many kinds, and stop it from shrinking.
+- **May the default linger count from a key that's read late?** A program that also reads files can
+  seem to have read its last key, and really read it during the next 40 ms. Rules 11 and 13 then
+  clash. Rule 11 is kept if that read shows, so such a run takes up to 40 ms longer, and may find a
+  crash that a run used to miss. If it doesn't show, as after a query in the middle of a paste or
+  before Linux 6.5, rule 13 is kept. Any longer linger has no such gap.
 
 ## Rules that must always hold
 1. A shorter sequence is accepted only if it fails in the same way on every one of several runs.
 2. Shrinking never cuts a special key's bytes in half.
-3. Quitting normally never counts as a crash, whatever was printed before.
+3. Quitting normally never counts as a crash, whatever was printed before. But keys aren't slowed
+   down, so a report counts where its order with a read can't be seen, and so does text that only
+   looks like one. An error code then needs `--quit-code`.
 4. A saved case gives back exactly the keys that were saved, and no later hunt overwrites it.
 5. Every copy starts fresh, and leaves no process or scratch folder behind.
 6. The same seed tries the same keys, if the program answers in the same way.
 7. A program that reports a crash and then dies of it within the patience is never said to have quit
    or to be still running, unless it exits with a code that `--quit-code` names.
 8. An exit code alone isn't a crash, unless `--crash-code` names it or it's how a shell reports a
-   fault, such as 139.
+   fault, such as 139. A bare `ValueError: bad` isn't a report, and nor is a crash that's caught and
+   printed another way. A wrapper's exit code is taken as it is.
 9. Failures are of one kind if they have the same signal or exit code and the same place in their
-   crash reports, or are the same sort of freeze. Silent segmentation faults are all one kind.
+   crash reports, or are the same sort of freeze. Silent segmentation faults are all one kind. A
+   report's message doesn't tell kinds apart.
 10. Copies aren't confined. Each gets a scratch folder, and can do all that the program can.
 11. A program that crashes within the linger of its last key is never said to be still running.
 12. An exit with a code that `--quit-code` names never counts as a crash.
+13. Without `--linger` and `--quit-code`, their rules change no verdict and slow no hunt.
+14. A program that reads its keys and sleeps isn't frozen, even if it doesn't answer.
 
 ## Other rules
 - A key is sent once the last one has been read and all of the program's threads are asleep. There's
