@@ -43,7 +43,8 @@
 - A run with no keys lingers too, so a program that quits by itself in that time can't be hunted.
 - A line that hasn't been ended can't be read, so the linger doesn't wait for that. It begins again
   if the program leaves line mode in time, and reads the line.
-- Work that begins later in the linger is a freeze only if it goes on for a patience after its end.
+- A spin that begins over 40 ms after the last key is a freeze only if it outlasts the linger by a
+  patience.
 - The terminal answers queries, such as where the cursor is. Leaving an answer unread isn't a freeze.
 - Ctrl-S isn't sent while the terminal would take it as "stop output". A program that suspends
   itself is continued.
