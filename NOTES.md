@@ -1,11 +1,7 @@
 # Notes
 
 ## Open questions about the spec
-- **May the default linger count from a key that's read late?** A program that also reads files can
-  seem to have read its last key, and really read it during the next 40 ms. Rules 11 and 13 then
-  clash. Rule 11 is kept if that read shows, so such a run takes up to 40 ms longer, and may find a
-  crash that a run used to miss. If it doesn't show, as after a query in the middle of a paste or
-  before Linux 6.5, rule 13 is kept. Any longer linger has no such gap.
+None.
 
 ## Rules that must always hold
 1. A shorter sequence is accepted only if it fails in the same way on every one of several runs.
@@ -27,8 +23,11 @@
 10. Copies aren't confined. Each gets a scratch folder, and can do all that the program can.
 11. A program that crashes within the linger of its last key is never said to be still running.
 12. An exit with a code that `--quit-code` names never counts as a crash.
-13. Without `--linger` and `--quit-code`, their rules change no verdict and slow no hunt.
+13. Without `--linger` and `--quit-code`, their rules change no verdict and slow no hunt, except
+    that the default linger counts from a late read that shows.
 14. A program that reads its keys and sleeps isn't frozen, even if it doesn't answer.
+15. A case is called fixed only if all of its runs were made, and none failed or quit early.
+16. Checking never changes, adds or removes a saved case.
 
 ## Other rules
 - A key is sent once the last one has been read and all of the program's threads are asleep. There's
@@ -40,6 +39,9 @@
 - A run ends once all of its keys are read, the linger has passed and the program is asleep. So the
   case of a later crash may end with keys that only pass the time. A linger above 40 ms begins once
   the terminal's input is found empty, which is 40 ms or more after the last key.
+- A program that also reads files can seem to have read its last key, and really read it during the
+  next 40 ms. If that read shows, the default linger counts from it. If it doesn't, as after a query
+  in the middle of a paste or before Linux 6.5, it doesn't. Any longer linger has no such gap.
 - A run with no keys lingers too, so a program that quits by itself in that time can't be hunted.
 - A line that hasn't been ended can't be read, so the linger doesn't wait for that. It begins again
   if the program leaves line mode in time, and reads the line.
@@ -77,3 +79,12 @@
 - `--files` takes only plain files and folders. A case has that folder's path, and not its contents.
   A copy's files keep their modes, but not their times, and its folders get the usual mode.
 - A scratch folder is left if crashkeys gets SIGKILL. One that can't be removed is named in the log.
+- `check` takes a path as coming up twice even if its folder is spelled another way, and prints it as
+  it first came up. In a folder, a link whose name ends in `.json` is checked as a case of its own,
+  and links to folders aren't entered. A folder that can't be read is refused before anything runs.
+- In a check, `--jobs` counts the copies of all cases together. A line is printed once the cases
+  before it are done. After Ctrl-C, each case that was finished still gets its line.
+- `--move` works out `.` and `..` by their spelling, since a hunt saves `../app/run` that way. It
+  doesn't follow links in OLD or in a case.
+- After a move, a report that still names the old place is the same failure, as when a program was
+  moved without being built again.
