@@ -76,6 +76,31 @@ pub fn load_all(folder: Path) -> List<SavedCase> {
   saved
 }
 
+// Returns the files that these paths stand for, each once, in the byte order of their paths. A
+// folder stands for every .json file under it.
+pub fn find(paths: [system.Setting]) -> List<Path> {
+  // A file goes by its folder's real path, so that it's the same however that's spelled.
+  var found = Map<Text, Path>()
+  for given in paths {
+    path: Path = "{given}"
+    stat = io.stat(path) else fail io.error(path, :missing)
+    if stat.kind is not :folder {
+      name: Str = given.cut_last('/').1 else given
+      _ = found.get_or_insert("{io.real_path("{given.parent_folder()}")}/{name}", path)
+      continue
+    }
+
+    folder = io.real_path(path)
+    for entry in io.walk(path, _ => true) {
+      if entry.stat.kind is :file | :link and entry.name.ends_with(".json") {
+        _ = found.get_or_insert("{folder}/{entry.name}", entry.path.any_links())
+      }
+    }
+  }
+
+  found.values().sorted_by(file => system.raw_name_bytes(file.display()))
+}
+
 // Lists cases under their kinds of failure, with the shortest of each kind first.
 pub fn summarize(saved: [SavedCase]) -> List<Text> {
   var lines = List<Text>()

@@ -55,3 +55,26 @@ test "a summary has the shortest case of each kind first" {
       "    2.json",
     ]
 }
+
+fn found_by(paths: [system.Setting]) -> List<Text> {
+  for name in ["a/2.json", "a/10.json", "a.json", "B/c.json/3.json", "a/notes.txt"] {
+    Fs.files["old/{name}"] = []
+  }
+
+  find(paths).map(file => file.display())
+}
+
+test "a folder stands for every .json file under it, in byte order" {
+  expect found_by([each("old", "old/")])
+    == ["old/B/c.json/3.json", "old/a.json", "old/a/10.json", "old/a/2.json"]
+}
+
+test "a path that comes up twice is found once, as it was first spelled" {
+  expect found_by(["old/a/2.json", "old/a", "./old/a/", "old/B/../a/10.json"])
+    == ["old/a/10.json", "old/a/2.json"]
+}
+
+test "a file that's named needn't end in .json, but has to exist" {
+  expect found_by(["old/a/notes.txt"]) == ["old/a/notes.txt"]
+  expect found_by(["old", "missing"]) fails io.Error { path: "missing", reason: :missing, .. }
+}
