@@ -41,8 +41,10 @@ pub data Run {
   last_screen: Text = "",
 }
 
-// Says how many keys it took to end the run, as in "3 keys".
-pub fn Run.describe_count(self) -> Text { (@keys_sent - @keys_ignored).with_noun("key", "keys") }
+// Returns how many keys it took to end the run.
+pub fn Run.keys_taken(self) -> Int { @keys_sent - @keys_ignored }
+
+pub fn Run.describe_count(self) -> Text { @keys_taken().with_noun("key", "keys") }
 
 // - `starting_until`: when its patience begins at the latest. It's none once it has started.
 // - `alive_at`: when the program was last known to be running.
