@@ -3,8 +3,11 @@ import cli
 import error
 import io
 import sockets
+import system
+import tasks
 import unix
 import ./cases
+import ./check
 import ./fixture { Fixture }
 import ./generate { Recipe }
 import ./hunt { Plan }
@@ -15,6 +18,7 @@ import ./output { print, print_screen }
 import ./processes
 import ./session
 import ./shrink { Jobs, Repeats, Trials }
+import ./verdicts { Verdict }
 
 // Finds the shortest keys that crash or freeze a terminal program.
 type Command =
@@ -22,6 +26,8 @@ type Command =
   | hunt(program: cli.Setting, arguments: cli.Rest, HuntOptions)
   // send a case's keys to a fresh copy, and show how it ends
   | replay(case: cli.File, ReplayOptions)
+  // run saved cases again, and say which are fixed (default: crashes)
+  | check(path: List<cli.File>, CheckOptions)
   | list(folder: cli.File?)  // list the saved cases by kind of failure
 
 data HuntOptions {
@@ -33,7 +39,7 @@ data HuntOptions {
   max_keys: Positive = 100,  // the most keys in a sequence
   words: List<Word>,  // something to type now and then, such as a command
   jobs: Jobs?,  // how many copies run at once (default: two for each processor)
-  repeats: Repeats = 3,  // how many runs of a shorter sequence have to fail alike
+  repeats: Repeats = default_repeats,  // how many runs of a shorter sequence have to fail alike
   patience: Patience = 2s,  // how long a key may go unanswered before that's a freeze
   pause: Pause = 0s,  // the least time between keys
   linger: Linger = 40ms,  // how long a copy is watched after its last key is read
@@ -45,6 +51,12 @@ data HuntOptions {
 
 data ReplayOptions {
   program: cli.Setting?,  // run this in place of the case's program, as to try a fix
+}
+
+data CheckOptions {
+  jobs: Jobs?,  // how many copies run at once (default: two for each processor)
+  repeats: Repeats = default_repeats,  // how many times each case is run
+  program: cli.Setting?,  // run this in place of each case's program, as to try a fix
 }
 
 type Positive = Int where 1 <= it <= 1_000_000_000
@@ -66,10 +78,13 @@ HuntOptions is cli.Cli {
 
 ReplayOptions is cli.Cli { program as "--program PROGRAM" }
 
+CheckOptions is cli.Cli { jobs as "-j --jobs", program as "--program PROGRAM" }
+
 // Only a hunt saves a case, so its claims cover them all.
 claim never uses cases.save except [hunt.hunt]
 
 const default_runs = 1000
+const default_repeats = 3
 const failure_code: u8 = 1
 const trouble_code: u8 = 2
 
@@ -79,6 +94,8 @@ fn locate(program: Str) -> Text {
   if program.starts_with("/") or not program.has('/') { return program }
   "{io.real_path(".")}/{program.trim_prefix("./")}"
 }
+
+fn default_jobs() -> Jobs { min(2 * Process.cpu_count(), 64) }
 
 fn plan_for(program: Str, arguments: [Text], options: HuntOptions) -> Plan {
   launch = Launch {
@@ -99,13 +116,12 @@ fn plan_for(program: Str, arguments: [Text], options: HuntOptions) -> Plan {
   }
 
   words = options.words.map(word => keys.typing(word) else panic("a Word can be typed"))
-  jobs = options.jobs else min(2 * Process.cpu_count(), 64)
   Plan {
     launch,
     folder: options.out?.path() else "crashes",
     seed: options.seed else Random.below(1_000_000),
     recipe: Recipe { words, max_keys: options.max_keys },
-    trials: Trials { repeats: options.repeats, jobs },
+    trials: Trials { repeats: options.repeats, jobs: options.jobs else default_jobs() },
     max_runs: options.runs else if options.time is none { default_runs } else { Size.largest() },
     max_time: options.time else forever,
   }
@@ -144,6 +160,43 @@ fn replay(file: cli.File, options: ReplayOptions) -> u8 {
   if ran.outcome is :failed(_) { failure_code } else { 0 }
 }
 
+fn run_check(paths: [cli.File], options: CheckOptions) -> u8 {
+  // Apart from what a run does in its scratch folder, a check only reads files.
+  claim never uses files except [files.read, session.run]
+
+  plan = check.Plan {
+    trials: Trials { repeats: options.repeats, jobs: options.jobs else default_jobs() },
+    program: options.program.map(program => locate(program.text())),
+  }
+
+  given: List<system.Setting> = if paths.is_empty() {
+    ["crashes"]
+  } else {
+    paths.map(path => path.setting())
+  }
+
+  found = cases.find(given)
+  processes.check_available()
+  results =
+    check.check(found, plan, (launch, files, sequence) => session.run(launch, files, sequence))
+  if tasks.is_canceled() { return trouble_code }
+  print(verdicts.summarize(results))
+  exit_code_for(results)
+}
+
+fn exit_code_for(results: [Verdict]) -> u8 {
+  // A script can trust 0 to mean that all the bugs are gone.
+  claim (result == 0) == every verdict in results { verdict is :fixed }
+
+  if results.any(verdict => verdict is :still_fails(_) | :changed(_, _) | :flaky(_, _)) {
+    failure_code
+  } else if results.any(verdict => verdict is :error(_) | :quit_early | :never_repeated) {
+    trouble_code
+  } else {
+    0
+  }
+}
+
 fn list(folder: cli.File?) -> u8 {
   saved = cases.load_all(folder?.path() else "crashes")
   for line in cases.summarize(saved) { print(line) }
@@ -155,6 +208,7 @@ fn run(command: Command) -> u8 {
     :hunt(program, arguments, options) =>
       run_hunt(plan_for(program.text(), arguments.texts(), options))
     :replay(case, options) => replay(case, options)
+    :check(paths, options) => run_check(paths, options)
     :list(folder) => list(folder)
   }
 }

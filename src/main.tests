@@ -56,3 +56,22 @@ test "a case that has half of a special key is refused" with scenarios {
     expect result.exit_code == 2 and result.stderr.contains("isn't a case")
   })
 }
+
+test "a check refuses a missing path or a bad option before anything runs" with scenarios {
+  with_case(case_with("[]"), () => {
+    expect run_command("check crashes missing")
+      == CommandResult { exit_code: 2, stderr: "crashkeys: \"missing\": no such file or folder\n" }
+    option = each("--repeats 1", "--repeats 101", "--jobs 0", "--jobs 257")
+    result = run_command("check {option}")
+    expect result.exit_code == 2 and result.stdout.is_empty()
+    expect result.stderr.contains(option.cut(' ').0)
+  })
+}
+
+test "a check's exit code goes by its worst line" {
+  failing: Verdict = each(:still_fails(:stuck), :changed(:stuck, :spinning), :flaky(1, 3))
+  doubtful: Verdict = each(:error("it isn't a case"), :quit_early, :never_repeated)
+  expect exit_code_for([:fixed, doubtful, failing]) == 1
+  expect exit_code_for([:fixed, doubtful]) == 2
+  expect exit_code_for([:fixed]) == 0 and exit_code_for([]) == 0
+}

@@ -46,3 +46,23 @@ expect_verdict() {
   expect_exit $exit_code "$PROGRAM" replay case.json
   sed -n 's/^After [^:]*: //p' out | grep -qx -- "$3" || fail "expected $3 in: $(cat out)"
 }
+
+# Writes a case: its file, failure, status, launch and keys.
+write_case() {
+  mkdir -p "$(dirname "$1")"
+  printf '{"failure":%s,"status":"%s","launch":{%s},"keys":[%s]}\n' \
+    "$2" "$3" "$4" "$(shift 4; keys_json "$@")" > "$1"
+}
+
+# Runs a command, and checks its exit code and that it prints just what's on standard input. Its
+# messages are kept in the file errors.
+expect_output() {
+  expected_code=$1
+  shift
+  code=0
+  "$@" < /dev/null > out 2> errors || code=$?
+  diff - out || fail "$*: printed something else: $(cat errors)"
+  [ "$code" = "$expected_code" ] || fail "$*: exited with $code, not $expected_code: $(cat errors)"
+}
+
+expect_error() { grep -qF -- "$1" errors || fail "expected '$1' in: $(cat errors)"; }
