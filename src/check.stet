@@ -7,12 +7,12 @@ import ./fixture { Fixture }
 import ./keys { Key }
 import ./launch { Launch }
 import ./output { print }
+import ./overrides { Overrides }
 import ./session { Run }
-import ./shrink { Repeats, Trials }
+import ./shrink { Trials }
 import ./verdicts { Attempt, Verdict }
 
-// `program` runs in place of each case's own.
-pub data Plan { trials: Trials, program: Text? = none }
+pub data Plan { trials: Trials, overrides: Overrides = Overrides {} }
 
 // Each copy that's running holds a permit, whichever case it's for.
 shared port Copies = semaphore.Semaphore
@@ -73,8 +73,8 @@ fn check_file<E: Shown>(
   // A case is called fixed only if all of its runs were made, and none failed or quit early.
   claim if result is some(:fixed) {
     any cases.load(loaded) returned case {
-      loaded == file and any run_repeatedly(_, sequence) returned attempts {
-        sequence == case.keys
+      loaded == file and any run_repeatedly(tried, _) returned attempts {
+        tried == case
           and attempts.size == plan.trials.repeats
           and every attempt in attempts { verdicts.is_pass(attempt, case) }
       }
@@ -83,11 +83,7 @@ fn check_file<E: Shown>(
 
   if tasks.is_canceled() { return none }
   case = cases.load(file) catch e { return trouble("{e}") }
-  launch = Launch { ..case.launch, program: plan.program else case.launch.program }
-  attempts = run_repeatedly(launch, case.keys, plan.trials.repeats, run) catch e {
-    return trouble("{file}: {e}")
-  }
-
+  attempts = run_repeatedly(case, plan, run) catch e { return trouble("{file}: {e}") }
   verdicts.judge(case, attempts)
 }
 
@@ -97,16 +93,17 @@ fn trouble(reason: Str) -> Verdict? {
 }
 
 fn run_repeatedly<E>(
-  launch: Launch,
-  sequence: [Key],
-  repeats: Repeats,
+  case: Case,
+  plan: Plan,
   run: concurrent fn(Launch, Fixture, [Key]) -> Run fails E,
 ) -> List<Attempt> {
-  claim if succeeds { result.size == repeats }
+  claim if succeeds { result.size == plan.trials.repeats }
 
+  launch = plan.overrides.apply(case.launch)
   files = Fixture.load(launch.files)
-  tasks.map_index(repeats, _ => {
-    ran = semaphore.with_permit(Copies, () => run(launch, files, sequence))
-    Attempt { outcome: ran.outcome, keys_taken: ran.keys_taken() }
+  tasks.map_index(plan.trials.repeats, _ => {
+    ran = semaphore.with_permit(Copies, () => run(launch, files, case.keys))
+    outcome = plan.overrides.as_saved(ran.outcome, case.failure)
+    Attempt { outcome, keys_taken: ran.keys_taken() }
   })
 }

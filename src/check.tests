@@ -83,7 +83,7 @@ test "a case that can't be loaded or started doesn't stop the others" {
 }
 
 test "another program can take the place of each case's" {
-  plan = Plan { trials: Trials { repeats: 2, jobs: 2 }, program: "mended" }
+  plan = Plan { trials: Trials { repeats: 2, jobs: 2 }, overrides: Overrides { program: "mended" } }
   expect checked(cases_for(["broken", "missing"]), plan) == [:fixed, :fixed]
 }
 

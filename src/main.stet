@@ -13,8 +13,10 @@ import ./generate { Recipe }
 import ./hunt { Plan }
 import ./keys
 import ./launch { Launch, Side }
+import ./moves { Move }
 import ./outcomes { ErrorCode }
 import ./output { print, print_screen }
+import ./overrides { Overrides }
 import ./processes
 import ./session
 import ./shrink { Jobs, Repeats, Trials }
@@ -50,13 +52,15 @@ data HuntOptions {
 }
 
 data ReplayOptions {
-  program: cli.Setting?,  // run this in place of the case's program, as to try a fix
+  program: cli.Setting?,       // run this in place of the case's program, as to try a fix
+  move: (Text, cli.Setting)?,  // take the paths under the folder OLD to be under NEW
 }
 
 data CheckOptions {
   jobs: Jobs?,  // how many copies run at once (default: two for each processor)
   repeats: Repeats = default_repeats,  // how many times each case is run
   program: cli.Setting?,  // run this in place of each case's program, as to try a fix
+  move: (Text, cli.Setting)?,  // take the paths under the folder OLD to be under NEW
 }
 
 type Positive = Int where 1 <= it <= 1_000_000_000
@@ -76,9 +80,11 @@ HuntOptions is cli.Cli {
   quit_codes as "--quit-code N"
 }
 
-ReplayOptions is cli.Cli { program as "--program PROGRAM" }
+ReplayOptions is cli.Cli { program as "--program PROGRAM", move as "--move OLD=NEW" }
 
-CheckOptions is cli.Cli { jobs as "-j --jobs", program as "--program PROGRAM" }
+CheckOptions is cli.Cli {
+  jobs as "-j --jobs", program as "--program PROGRAM", move as "--move OLD=NEW"
+}
 
 // Only a hunt saves a case, so its claims cover them all.
 claim never uses cases.save except [hunt.hunt]
@@ -148,15 +154,36 @@ fn run_hunt(plan: Plan) -> u8 {
   if report.hits > 0 { failure_code } else { 0 }
 }
 
+fn move_for(from: Str, to: cli.Setting) -> Move {
+  if not from.starts_with("/") { fail error.other("--move: {from} isn't an absolute path") }
+  folder: Path = "{to.setting()}"
+  if not folder.is_valid() or io.stat(folder)?.kind is not some(:folder) {
+    fail error.other("--move: {to.text()} isn't a folder")
+  }
+
+  Move(from, io.real_path(folder))
+}
+
+fn overrides_for(program: cli.Setting?, move: (Text, cli.Setting)?) -> Overrides {
+  Overrides {
+    program: program.map(given => locate(given.text())),
+    move: move.map(((from, to)) => move_for(from, to)),
+  }
+}
+
 fn replay(file: cli.File, options: ReplayOptions) -> u8 {
-  var case = cases.load(file.path())
-  if options.program is some(program) { case.launch.program = locate(program.text()) }
+  case = cases.load(file.path())
+  overrides = overrides_for(options.program, options.move)
+  launch = overrides.apply(case.launch)
   processes.check_available()
   print("Keys: {keys.describe(case.keys)}")
-  ran = session.run(case.launch, Fixture.load(case.launch.files), case.keys)
+  ran = session.run(launch, Fixture.load(launch.files), case.keys)
   print_screen(ran.last_screen)
   print("After {ran.describe_count()}: {ran.outcome.describe()}")
-  if ran.outcome != :failed(case.failure) { print("The case had: {case.failure.describe()}") }
+  if overrides.as_saved(ran.outcome, case.failure) != :failed(case.failure) {
+    print("The case had: {case.failure.describe()}")
+  }
+
   if ran.outcome is :failed(_) { failure_code } else { 0 }
 }
 
@@ -166,7 +193,7 @@ fn run_check(paths: [cli.File], options: CheckOptions) -> u8 {
 
   plan = check.Plan {
     trials: Trials { repeats: options.repeats, jobs: options.jobs else default_jobs() },
-    program: options.program.map(program => locate(program.text())),
+    overrides: overrides_for(options.program, options.move),
   }
 
   given: List<system.Setting> = if paths.is_empty() {

@@ -75,3 +75,11 @@ test "a check's exit code goes by its worst line" {
   expect exit_code_for([:fixed, doubtful]) == 2
   expect exit_code_for([:fixed]) == 0 and exit_code_for([]) == 0
 }
+
+test "a move has to be from an absolute path to a folder that exists" with scenarios {
+  with_case(case_with("[]"), () => {
+    move = each("/old", "old=.", "=.", "/old=", "/old=missing", "/old=crashes/SIGSEGV/a.json")
+    result = run_command("{each("check", "replay")} --move {move} crashes/SIGSEGV/a.json")
+    expect result.exit_code == 2 and result.stdout.is_empty() and result.stderr.contains("--move")
+  })
+}

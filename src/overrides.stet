@@ -1,0 +1,24 @@
+// What the command line changes in how a saved case is run.
+import ./launch { Launch }
+import ./moves { Move }
+import ./outcomes { Failure, Outcome }
+
+pub data Overrides { program: Text? = none, move: Move? = none }
+
+pub fn Overrides.apply(self, saved: Launch) -> Launch {
+  var launch = if @move is some(move) { move.launch(saved) } else { saved }
+  if @program is some(program) { launch.program = program }
+  launch
+}
+
+// Returns a run's outcome, with the case's own failure in place of one that has only moved.
+pub fn Overrides.as_saved(self, outcome: Outcome, saved: Failure) -> Outcome {
+  // A move never hides a failure, or makes one up.
+  claim result == outcome or (outcome is :failed(_) and result == :failed(saved))
+
+  if @move is some(move) and outcome is :failed(found) and move.is_same_kind(saved, found) {
+    :failed(saved)
+  } else {
+    outcome
+  }
+}
