@@ -44,8 +44,10 @@ pub fn check<E: Shown>(
   plan: Plan,
   run: concurrent fn(Launch, Fixture, [Key]) -> Run fails E,
 ) -> List<Verdict> {
+  // Each case that's under way holds its files in memory, so few more are begun than fill the jobs.
+  max_cases = plan.trials.jobs.ceil_div(plan.trials.repeats) + 1
   with Copies = semaphore.Semaphore.new(plan.trials.jobs), Results = InOrder {} {
-    results = tasks.map_index(files.size, max_tasks: plan.trials.jobs, index => {
+    results = tasks.map_index(files.size, max_tasks: max_cases, index => {
       verdict = check_file(files[index], plan, run)
       for due in Results.add(index, Checked { path: files[index].display(), verdict }) {
         due.show()
