@@ -85,6 +85,6 @@ None.
 - In a check, `--jobs` counts the copies of all cases together. A line is printed once the cases
   before it are done. After Ctrl-C, each case that was finished still gets its line.
 - `--move` works out `.` and `..` by their spelling, since a hunt saves `../app/run` that way. It
-  doesn't follow links in OLD or in a case.
+  doesn't follow links in OLD or in a case. If it's given twice, the last one counts.
 - After a move, a report that still names the old place is the same failure, as when a program was
   moved without being built again.
