@@ -6,4 +6,5 @@ limits src/main.stet
   may edit $--out, crashes, $TMPDIR, /tmp, /dev/pts
   may run anything
   only src/fixture, src/terminal may use system.any_path
+  only src/cases may use system.Path.any_links
   only src/terminal may use programs, exec.any_program

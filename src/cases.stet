@@ -93,6 +93,7 @@ pub fn find(paths: [system.Setting]) -> List<Path> {
     folder = io.real_path(path)
     for entry in io.walk(path, _ => true) {
       if entry.stat.kind is :file | :link and entry.name.ends_with(".json") {
+        // A case may be a link to one that's kept elsewhere. It's only read.
         _ = found.get_or_insert("{folder}/{entry.name}", entry.path.any_links())
       }
     }
