@@ -1,7 +1,11 @@
 # Notes
 
 ## Open questions about the spec
-None.
+- **May copies share a home?** The ticket lets `--env` replace any variable, but with `HOME=/some/where`
+  each copy would start with what the others had left there. Rule 5 outranks it, so that's refused,
+  and so are TMPDIR, XDG_DATA_HOME, XDG_STATE_HOME and XDG_CACHE_HOME outside the scratch folder. A
+  folder of settings, such as XDG_CONFIG_HOME, is given like a path in an argument, though a program
+  might write there too. Should fewer be refused, or more?
 
 ## Rules that must always hold
 1. A shorter sequence is accepted only if it fails in the same way on every one of several runs.
@@ -28,6 +32,8 @@ None.
 14. A program that reads its keys and sleeps isn't frozen, even if it doesn't answer.
 15. A case is called fixed only if all of its runs were made, and none failed or quit early.
 16. Checking never changes, adds or removes a saved case.
+17. A saved case is run with the variables that its hunt was given, and keeps no others.
+18. A case with no `env` loads, and its copies get the usual variables.
 
 ## Other rules
 - A key is sent once the last one has been read and all of the program's threads are asleep. There's
@@ -51,7 +57,13 @@ None.
 - Ctrl-S isn't sent while the terminal would take it as "stop output". A program that suspends
   itself is continued.
 - A copy's HOME and TMPDIR are its scratch folder, TERM is xterm-256color and ESCDELAY is 25. It gets
-  the user's other variables, except XDG_*, TMUX*, LINES and COLUMNS, and writes no core file.
+  the user's other variables, except XDG_*, TMUX*, LINES and COLUMNS, and writes no core file. A
+  variable from `--env` or its case takes the place of any of those, even one that's held back.
+- A PATH that's given is also where a program with no slash in its name is looked up, as with `env`.
+  That goes for `--program` too.
+- A hunt with no `--env` saves no `env`. A value that a later `--env` replaces isn't judged or saved.
+- A case's variables are judged after `--move`, and only when it's to be run, so `list` shows a case
+  that `replay` refuses. A refusal never shows the value.
 - A crash report counts until the program reads another key, or more of a paste. Throwing a key away
   isn't reading it. Once the patience is over, just sending a key also ends it. A sanitizer's report
   of leaks and Python's KeyboardInterrupt aren't crash reports. Nor is an exception that Python says
