@@ -7,4 +7,4 @@ limits src/main.stet
   may run anything
   only src/fixture, src/terminal may use system.any_path
   only src/cases may use system.Path.any_links
-  only src/terminal may use programs, exec.any_program
+  only src/terminal may use programs, exec.any_program, system.any_setting

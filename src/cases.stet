@@ -51,6 +51,11 @@ pub fn save(folder: Path, case: Case) -> Text {
 
 pub fn load(file: Path) -> Case {
   case = json.decode_strict<Case>(io.read(file)) catch json.Error(problem) {
+    // The error's own message would hide the variable's name.
+    if problem.path.strip_prefix("launch.env.") is some(name) {
+      fail error.other("{file} isn't a case: the variable {name} {problem.reason}")
+    }
+
     fail error.other("{file} isn't a case: {problem}")
   }
 

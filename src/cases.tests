@@ -78,3 +78,9 @@ test "a file that's named needn't end in .json, but has to exist" {
   expect found_by(["old/a/notes.txt"]) == ["old/a/notes.txt"]
   expect found_by(["old", "missing"]) fails io.Error { path: "missing", reason: :missing, .. }
 }
+
+test "a case with no variables is saved as it was before they could be given" {
+  launch = Launch { program: "sh", arguments: ["-c", "kill -11 $$"] }
+  expect save("out", Case { failure: segfault, status: :shrunk, launch, keys: [] })
+    == "out/SIGSEGV/0-keys-1dc27b5f5ba8c343.json"
+}

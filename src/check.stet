@@ -10,6 +10,7 @@ import ./output { print }
 import ./overrides { Overrides }
 import ./session { Run }
 import ./shrink { Trials }
+import ./variables
 import ./verdicts { Attempt, Verdict }
 
 pub data Plan { trials: Trials, overrides: Overrides = Overrides {} }
@@ -102,6 +103,7 @@ fn run_repeatedly<E>(
   claim if succeeds { result.size == plan.trials.repeats }
 
   launch = plan.overrides.apply(case.launch)
+  variables.check(launch.given_variables())
   files = Fixture.load(launch.files)
   tasks.map_index(plan.trials.repeats, _ => {
     ran = semaphore.with_permit(Copies, () => run(launch, files, case.keys))

@@ -2,6 +2,7 @@
 // replay runs as the hunt did.
 import json { Json }
 import ./outcomes { ErrorCode }
+import ./variables { Variables }
 
 // A screen takes 20 bytes for each cell, in each copy that's running.
 pub type Side = Int where 1 <= it <= 1000
@@ -13,9 +14,12 @@ pub type Linger = Milliseconds where it >= 40
 
 // `program` is a name in PATH or an absolute path, since a copy doesn't start in the user's folder.
 // `files` is the absolute path of a folder whose contents each copy starts with.
+// `env` is none if no variable was given, so that such a case has the JSON and the file name that
+// it had before there was an `env`.
 pub data Launch {
   program: Text,
   arguments: List<Text> = [],
+  env: Variables? = none,
   files: Text? = none,
   columns: Side = 80,
   rows: Side = 24,
@@ -27,6 +31,8 @@ pub data Launch {
 }
 
 pub Launch is Json
+
+pub fn Launch.given_variables(self) -> Variables { @env else Map() }
 
 pub fn Launch.patience(self) -> Duration { Duration.from_ms(@patience_ms) }
 

@@ -20,6 +20,7 @@ import ./overrides { Overrides }
 import ./processes
 import ./session
 import ./shrink { Jobs, Repeats, Trials }
+import ./variables
 import ./verdicts { Verdict }
 
 // Finds the shortest keys that crash or freeze a terminal program.
@@ -175,6 +176,7 @@ fn replay(file: cli.File, options: ReplayOptions) -> u8 {
   case = cases.load(file.path())
   overrides = overrides_for(options.program, options.move)
   launch = overrides.apply(case.launch)
+  variables.check(launch.given_variables())
   processes.check_available()
   print("Keys: {keys.describe(case.keys)}")
   ran = session.run(launch, Fixture.load(launch.files), case.keys)

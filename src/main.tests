@@ -83,3 +83,18 @@ test "a move has to be from an absolute path to a folder that exists" with scena
     expect result.exit_code == 2 and result.stdout.is_empty() and result.stderr.contains("--move")
   })
 }
+
+test "a replay refuses a variable that can't be given, by its name" with scenarios {
+  (name, env) = each(
+    ("APP_MODE=bad", `{"APP_MODE=bad":"x"}`),
+    ("WITH_NUL", `{"A":"x","WITH_NUL":"a\u0000b"}`),
+    ("HOME", `{"HOME":"/home/me"}`),
+    ("NUMBER", `{"NUMBER":1}`),
+    ("TWICE", `{"TWICE":"a","TWICE":"b"}`),
+  )
+
+  with_case(case_with("[]").replace(`"program"`, `"env":` + env + `,"program"`), () => {
+    result = run_command("replay crashes/SIGSEGV/a.json")
+    expect result.exit_code == 2 and result.stdout.is_empty() and result.stderr.contains(name)
+  })
+}

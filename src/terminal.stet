@@ -12,6 +12,7 @@ import ./launch { Launch }
 import ./outcomes { Ending }
 import ./processes
 import ./transcript { Transcript }
+import ./variables
 
 const chunk_bytes = 4096
 
@@ -56,13 +57,11 @@ fn start_options(launch: Launch, scratch: Path, home: Str) -> exec.Start {
     folder: scratch,
     group: :tree(0s),
     limits: [exec.ResourceLimit { resource: :core, soft: 0, hard: 0 }],
-    env: [
-      exec.Variable { name: "HOME", value: home },
-      exec.Variable { name: "TMPDIR", value: home },
-    ],
+    env: variables.for_copy(launch.given_variables(), home)
+      .map((name, value) => exec.Variable { name: system.any_setting(name), value }),
+
+    // These hold back only the user's own variables, and none in `env`.
     settings: [
-      exec.EnvVar { name: "TERM", value: "xterm-256color" },
-      exec.EnvVar { name: "ESCDELAY", value: "25" },  // ncurses would wait a second after Esc.
       exec.unset("XDG_*"),
       exec.unset("TMUX*"),
       exec.unset("LINES"),

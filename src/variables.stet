@@ -14,6 +14,19 @@ table Problem   | reason: LogLine {
   shared_folder | "each copy has to start fresh, so it needs a relative path with no .. in it"
 }
 
+// Returns the variables that are set for a copy whose scratch folder is `home`.
+pub fn for_copy(given: Variables, home: Str) -> Variables {
+  var all: Variables = Map.of_pairs([
+    ("HOME", home),
+    ("TMPDIR", home),
+    ("TERM", "xterm-256color"),
+    ("ESCDELAY", "25"),  // ncurses would wait a second after Esc.
+  ])
+
+  for name, value in given { all[name] = value }
+  all
+}
+
 fn is_name(name: Str) -> Bool {
   not name.is_empty()
     and not name[0].is_digit()

@@ -1,0 +1,67 @@
+#!/bin/sh
+# The variables that a case gives to its copies.
+set -eu
+. "$(dirname "$0")/common.sh"
+segfault='{"kind":"signal","number":11}'
+export APP_MODE=mine app_empty=mine LINES=5 XDG_CONFIG_HOME=/mine
+
+# Writes a case for the script in the file app: its file, its env if it has one, and its program.
+case_with() {
+  write_case "$1" "$segfault" shrunk \
+    "\"program\":\"${3:-sh}\",\"arguments\":[\"$PWD/app\"]${2:+,\"env\":$2}" x
+}
+
+# Replays case.json with these options, on a script that prints the first argument. Expects the second.
+expect_shown() {
+  printf 'stty -icanon -echo; echo "%s"; head -c 1 >/dev/null; kill -11 $$\n' "$1" > app
+  shown=$2
+  shift 2
+  printf 'Keys: x\n| %s\nAfter 1 key: SIGSEGV\n' "$shown" |
+    expect_output 1 "$PROGRAM" replay "$@" case.json
+}
+
+case_with case.json '{"APP_MODE":"a=b c","app_empty":"","_2":"$TERM *"}'
+expect_shown '[$APP_MODE] [${app_empty-unset}] [$_2]' '[a=b c] [] [$TERM *]'
+
+case_with case.json '{"TERM":"vt100"}' /old/app/bin/sh
+expect_shown '$TERM $ESCDELAY' 'vt100 25' --program sh
+
+# Those that the tool sets or holds back can be given too, and the others stay as they were.
+case_with case.json '{"ESCDELAY":"9","COLUMNS":"7","TMUX":"t","XDG_DATA_DIRS":"/d"}'
+expect_shown '$TERM $ESCDELAY $COLUMNS $TMUX $XDG_DATA_DIRS $APP_MODE [$LINES$XDG_CONFIG_HOME]' \
+  'xterm-256color 9 7 t /d mine []'
+case_with case.json '{"HOME":"home"}'
+expect_shown '$HOME $([ "$TMPDIR" -ef . ] && echo scratch)' 'home scratch'
+
+# A program is looked up in its case's PATH.
+mkdir bin
+ln -s "$(command -v sh)" bin/other-sh
+case_with case.json "{\"PATH\":\"$PWD/bin:$PATH\"}" other-sh
+expect_shown found found
+
+# This is the longest variable that Linux passes on.
+long=$(printf '%0131066d' 0)
+case_with case.json "{\"LONG\":\"$long\"}"
+expect_shown '${#LONG}' 131066
+case_with case.json "{\"LONG\":\"${long}0\"}"
+expect_output 2 "$PROGRAM" replay case.json < /dev/null
+expect_error LONG
+
+# Cases that run at the same time each get their own, and one that's refused stops no other.
+cat > app <<'END'
+stty -icanon -echo; echo ready; head -c 1 >/dev/null; [ "$APP_MODE" = bad ] && kill -11 $$
+cat >/dev/null
+END
+case_with crashes/g/1.json '{"APP_MODE":"bad"}'
+case_with crashes/g/2.json ''
+case_with crashes/g/3.json '{"APP-MODE":"bad"}'
+case_with crashes/g/4.json '{}'
+expect_output 1 "$PROGRAM" check --jobs 12 <<'END'
+fails crashes/g/1.json: SIGSEGV
+fixed crashes/g/2.json
+error crashes/g/3.json
+fixed crashes/g/4.json
+4 cases: 1 error, 1 fails, 2 fixed
+END
+expect_error APP-MODE
+expect_tidy
