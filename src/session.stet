@@ -377,7 +377,7 @@ fn Session.watch(edit self, wait: Wait) -> Watched {
 
     if pacing.may_have_dropped_key(look) and not has_checked_input {
       has_checked_input = true
-      if @terminal.count_unread() == 0 { read_goal = 0 }
+      if not @terminal.has_unread() { read_goal = 0 }
     }
 
     if look.waited >= wait.pause and pacing.is_ready(wait.awaited, @habit, look) {

@@ -193,14 +193,25 @@ pub fn Terminal.wait_for_output(edit self, limit: Duration) {
 // 1 for any number of lines. Call it only when the program has had time to finish, since one that's
 // in the middle of a key might miss the rest meanwhile.
 pub fn Terminal.count_unread(edit self) -> Size {
-  device = @device else return 0
-  side = match Exec.open_stream(device, :reads) {
+  side = open_input(@device else return 0)
+  @check_reading()
+  if @modes().has(:icanon) { @peek_at_lines(side) } else { @read_and_resend(side) }
+}
+
+// Returns whether the program has any of its keys left to read. It may be in the middle of one, so
+// its input is only taken out if keys have to be told from the answers to its queries.
+pub fn Terminal.has_unread(edit self) -> Bool {
+  if @modes().has(:icanon) or not @late_replies.is_empty() { return @count_unread() > 0 }
+  side = open_input(@device else return false)
+  @check_reading()
+  not @unsent.is_empty() or Net.peek(side) is :has_input
+}
+
+fn open_input(device: Path) -> net.Conn {
+  match Exec.open_stream(device, :reads) {
     :ok(opened) => opened
     :failed(reason) => fail error.other("can't look at a terminal's input: {reason}")
   }
-
-  @check_reading()
-  if @modes().has(:icanon) { @peek_at_lines(side) } else { @read_and_resend(side) }
 }
 
 // Lines can't be sent again. They'd land behind the one that's being typed, and lose any Ctrl-D.

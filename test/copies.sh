@@ -23,6 +23,18 @@ replay 0 x up "+$long" f5 escape ^w enter
 expect_line 'After 7 keys: quit normally'
 cmp expected received || fail 'the keys arrived as other bytes'
 
+# So they do if it seems to be asking for more in the middle of the paste. Here cat waits on another
+# terminal, while dd is still reading.
+cat > app <<END
+stty raw -echo; printf '\033[?1h\033[?2004h'
+cat /dev/ptmx &
+dd bs=1 count=$(wc -c < expected) of="$PWD/received" 2>/dev/null
+END
+for _ in 1 2 3 4 5; do
+  replay 0 x up "+$long" f5 escape ^w enter
+  cmp expected received || fail 'a paste was mixed up as it was being read'
+done
+
 # It gets the user's variables, except those that would lead it out of its folder or its terminal.
 cat > app <<'END'
 [ "$HOME" -ef . ] && [ "$TMPDIR" -ef . ] &&
