@@ -1,6 +1,7 @@
 // Moves the paths in a case from the checkout that it was saved in to another.
 import ./launch { Launch }
 import ./outcomes { Crash, Failure }
+import ./variables { Variables }
 
 // `from` has the names on the way to the old folder. `to` has no final slash, so the root is "".
 pub type Move { from: List<Text>, to: Text }
@@ -40,11 +41,18 @@ fn Move.path(self, path: Str) -> Text {
   if moved.is_empty() { "/" } else { moved }
 }
 
+fn Move.variables(self, given: Variables) -> Variables {
+  var moved = Variables()
+  for name, value in given { moved[name] = @path(value) }
+  moved
+}
+
 pub fn Move.launch(self, launch: Launch) -> Launch {
   Launch {
     ..launch,
     program: @path(launch.program),
     arguments: launch.arguments.map(argument => @path(argument)),
+    env: launch.env.map(given => @variables(given)),
     files: launch.files.map(folder => @path(folder)),
   }
 }

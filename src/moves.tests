@@ -32,6 +32,13 @@ test "a launch's program, files and arguments are moved, and its settings are ke
     == Launch { program: "/new", arguments: ["-f", "/new/é"], files: "/new/data", rows: 9 }
 }
 
+test "a variable's value is moved as an argument is" {
+  value = each("/old/app", "/old/app/x", "/old/apple", "-I/old/app", "/old/app/a:/old/app/b", "")
+  launch = Launch { program: "sh", arguments: [value], env: Map.of_pairs([("A", value)]) }
+  after = Move("/old/app", "/new").launch(launch)
+  expect after.given_variables() == Map.of_pairs([("A", after.arguments[0])])
+}
+
 // Each * is a checkout.
 const sites: List<Text> = [
   "ValueError at */ui.py:7",

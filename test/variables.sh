@@ -39,12 +39,22 @@ ln -s "$(command -v sh)" bin/other-sh
 case_with case.json "{\"PATH\":\"$PWD/bin:$PATH\"}" other-sh
 expect_shown found found
 
+mkdir new
+echo moved > new/banner.txt
+case_with case.json '{"BANNER":"/old/app/banner.txt","OTHER":"/old/apple","FLAG":"-I/old/app"}'
+expect_shown '$(cat "$BANNER") $OTHER $FLAG' 'moved /old/apple -I/old/app' --move /old/app=new
+
 # This is the longest variable that Linux passes on.
 long=$(printf '%0131066d' 0)
 case_with case.json "{\"LONG\":\"$long\"}"
 expect_shown '${#LONG}' 131066
 case_with case.json "{\"LONG\":\"${long}0\"}"
 expect_output 2 "$PROGRAM" replay case.json < /dev/null
+expect_error LONG
+
+# A move can make one too long.
+case_with case.json "{\"LONG\":\"/o/${long#000}\"}"
+expect_output 2 "$PROGRAM" replay --move /o=new case.json < /dev/null
 expect_error LONG
 
 # Cases that run at the same time each get their own, and one that's refused stops no other.
@@ -64,4 +74,10 @@ fixed crashes/g/4.json
 4 cases: 1 error, 1 fails, 2 fixed
 END
 expect_error APP-MODE
+
+# A check gives them to another program too, and moves them.
+sed -i 's/"$APP_MODE" = bad/-f "$BANNER"/' app
+case_with case.json '{"BANNER":"/old/app/banner.txt"}' /old/app/bin/sh
+expect_exit 1 "$PROGRAM" check --program sh --move /old/app=new case.json
+expect_line 'fails case.json: SIGSEGV'
 expect_tidy
