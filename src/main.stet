@@ -20,7 +20,7 @@ import ./overrides { Overrides }
 import ./processes
 import ./session
 import ./shrink { Jobs, Repeats, Trials }
-import ./variables
+import ./variables { Variables }
 import ./verdicts { Verdict }
 
 // Finds the shortest keys that crash or freeze a terminal program.
@@ -36,6 +36,7 @@ type Command =
 data HuntOptions {
   out: cli.File?,  // where to save cases (default: crashes)
   files: cli.File?,  // what each copy's folder starts with
+  env: List<cli.AnyText>,  // a variable to give each copy, which its cases keep
   seed: Int?,  // what decides the keys (default: a new one)
   runs: Positive?,  // how many sequences to try (default: 1000, or no limit with --time)
   time: Duration?,  // stop exploring after this long
@@ -75,6 +76,7 @@ Command is cli.Cli
 HuntOptions is cli.Cli {
   out as "-o --out FOLDER"
   files as "--files FOLDER"
+  env as "--env NAME=VALUE"
   words as "--word TEXT"
   jobs as "-j --jobs"
   crash_codes as "--crash-code N"
@@ -104,10 +106,24 @@ fn locate(program: Str) -> Text {
 
 fn default_jobs() -> Jobs { min(2 * Process.cpu_count(), 64) }
 
+// These are split here and not by cli, so that a bad name is shown even if it begins with a dash.
+fn variables_for(options: [cli.AnyText]) -> Variables? {
+  if options.is_empty() { return none }
+  var given = Variables()
+  for option in options {
+    text = option.text()
+    (name, some(value)) = text.cut('=') else fail error.other("--env takes NAME=VALUE")
+    given[name] = value
+  }
+
+  given
+}
+
 fn plan_for(program: Str, arguments: [Text], options: HuntOptions) -> Plan {
   launch = Launch {
     program: locate(program),
     arguments,
+    env: variables_for(options.env),
     files: if options.files is some(folder) { io.real_path(folder.path()) } else { none },
     columns: options.columns,
     rows: options.rows,
@@ -118,6 +134,7 @@ fn plan_for(program: Str, arguments: [Text], options: HuntOptions) -> Plan {
     quit_codes: options.quit_codes,
   }
 
+  variables.check(launch.given_variables())
   if launch.clashing_code() is some(code) {
     fail error.other("{code} can't be both a --crash-code and a --quit-code")
   }

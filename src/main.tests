@@ -98,3 +98,22 @@ test "a replay refuses a variable that can't be given, by its name" with scenari
     expect result.exit_code == 2 and result.stdout.is_empty() and result.stderr.contains(name)
   })
 }
+
+test "a hunt refuses a variable that can't be given, by its name" with scenarios {
+  with_case(case_with("[]"), () => {
+    name = each("9LIVES", "APP-MODE", "-x", "É", "HOME", "TMPDIR")
+    result = run_command("hunt --runs 1 --env A=b --env {name}=/secret cat")
+    expect result.exit_code == 2 and result.stdout.is_empty()
+    expect result.stderr.contains(name) and not result.stderr.contains("secret")
+  })
+}
+
+test "an --env needs a name and an =" with scenarios {
+  with_case(case_with("[]"), () => {
+    expect run_command("hunt --env TERM cat")
+      == CommandResult { exit_code: 2, stderr: "crashkeys: --env takes NAME=VALUE\n" }
+    result = run_command("hunt --env {each("=x", "=")} cat")
+    expect result.exit_code == 2 and result.stdout.is_empty()
+    expect result.stderr.contains(`the variable "" can't be given`)
+  })
+}

@@ -1,5 +1,5 @@
 #!/bin/sh
-# The variables that a case gives to its copies.
+# The variables that a hunt or a case gives to its copies.
 set -eu
 . "$(dirname "$0")/common.sh"
 segfault='{"kind":"signal","number":11}'
@@ -80,4 +80,36 @@ sed -i 's/"$APP_MODE" = bad/-f "$BANNER"/' app
 case_with case.json '{"BANNER":"/old/app/banner.txt"}' /old/app/bin/sh
 expect_exit 1 "$PROGRAM" check --program sh --move /old/app=new case.json
 expect_line 'fails case.json: SIGSEGV'
+
+# The last one for a name counts.
+expect_output 0 "$PROGRAM" hunt --seed 1 --runs 1 --env APP_MODE=first --env TERM=vt100 \
+  --env APP_MODE=b=c sh -c \
+  'stty -icanon -echo; [ "$APP_MODE $TERM" = "b=c vt100" ] || exit 0; echo ready; cat >/dev/null' <<'END'
+Seed 1
+
+1 run saw 25 layout shapes, and 0 failed.
+END
+
+# A hunt's case keeps just its variables, byte for byte, and fails in a shell that has others.
+cat > app <<'END'
+stty -icanon -echo; echo ready; head -c 1 >/dev/null
+[ "$APP_MODE [$app_empty] $RAW" = "$(printf 'bad [] "\377\n.')" ] && kill -11 $$
+cat >/dev/null
+END
+hunt() { "$PROGRAM" hunt --seed 1 --runs 4 --max-keys 4 "$@"; }
+expect_exit 1 hunt -o found --env APP_MODE=first --env app_empty= --env APP_MODE=bad \
+  --env "RAW=$(printf '"\377\n.')" sh "$PWD/app"
+grep -qF '"env":{"APP_MODE":"bad","app_empty":"","RAW":"' found/*/*.json &&
+  ! grep -q -e mine -e HOME -e TERM found/*/*.json || fail "other variables in: $(cat found/*/*.json)"
+expect_exit 1 "$PROGRAM" check found
+expect_line '1 case: 1 fails'
+
+# With no --env, a case has no env.
+expect_exit 1 hunt -o plain sh -c 'kill -11 $$'
+if grep -q '"env"' plain/*/*.json; then fail "an env in: $(cat plain/*/*.json)"; fi
+
+# A home in the scratch folder is fresh for each copy.
+mkdir -p files/home
+expect_exit 0 hunt --files files --env HOME=home sh -c \
+  'mkdir "$HOME/once" || kill -11 $$; stty -icanon -echo; echo ready; cat >/dev/null'
 expect_tidy
