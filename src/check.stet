@@ -102,12 +102,26 @@ fn run_repeatedly<E>(
 ) -> List<Attempt> {
   claim if succeeds { result.size == plan.trials.repeats }
 
+  // Unless they're moved, a case is run with the variables that it was saved with.
+  claim before run_in_turn(launch, _, _, _) {
+    plan.overrides.move is not none or launch.env == case.launch.env
+  }
+
   launch = plan.overrides.apply(case.launch)
   variables.check(launch.given_variables())
   files = Fixture.load(launch.files)
   tasks.map_index(plan.trials.repeats, _ => {
-    ran = semaphore.with_permit(Copies, () => run(launch, files, case.keys))
+    ran = run_in_turn(launch, files, case.keys, run)
     outcome = plan.overrides.as_saved(ran.outcome, case.failure)
     Attempt { outcome, keys_taken: ran.keys_taken() }
   })
+}
+
+fn run_in_turn<E>(
+  launch: Launch,
+  files: Fixture,
+  sequence: [Key],
+  run: concurrent fn(Launch, Fixture, [Key]) -> Run fails E,
+) -> Run {
+  semaphore.with_permit(Copies, () => run(launch, files, sequence))
 }

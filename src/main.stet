@@ -152,6 +152,10 @@ fn plan_for(program: Str, arguments: [Text], options: HuntOptions) -> Plan {
 }
 
 fn run_hunt(plan: Plan) -> u8 {
+  // The launch that's run is the one that's saved.
+  claim before hunt.hunt(hunted, _) { hunted.launch == plan.launch }
+  claim before session.run(launch, _, _) { launch == plan.launch }
+
   processes.check_available()
   files = Fixture.load(plan.launch.files)
 
@@ -190,6 +194,11 @@ fn overrides_for(program: cli.Setting?, move: (Text, cli.Setting)?) -> Overrides
 }
 
 fn replay(file: cli.File, options: ReplayOptions) -> u8 {
+  // Unless they're moved, a case is run with the variables that it was saved with.
+  claim before session.run(launch, _, _) {
+    any cases.load(_) returned case { options.move is not none or launch.env == case.launch.env }
+  }
+
   case = cases.load(file.path())
   overrides = overrides_for(options.program, options.move)
   launch = overrides.apply(case.launch)

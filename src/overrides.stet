@@ -6,6 +6,13 @@ import ./outcomes { Failure, Outcome }
 pub data Overrides { program: Text? = none, move: Move? = none }
 
 pub fn Overrides.apply(self, saved: Launch) -> Launch {
+  claim if @move is none { result.env == saved.env }
+
+  // A move loses no variable and adds none.
+  claim every name: Text {
+    result.given_variables().has(name) == saved.given_variables().has(name)
+  }
+
   var launch = if @move is some(move) { move.launch(saved) } else { saved }
   if @program is some(program) { launch.program = program }
   launch

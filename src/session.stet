@@ -117,6 +117,7 @@ pub fn run(launch: Launch, files: Fixture, sequence: [Key]) -> Run {
   }
 
   claim never uses outcomes.judge except [Session.verdict]
+  claim before Terminal.start(started, _, _) { started.env == launch.env }
 
   files.with_copy(scratch => {
     // A program sees its folder by its real path, which $TMPDIR may not be.

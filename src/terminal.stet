@@ -71,6 +71,13 @@ fn start_options(launch: Launch, scratch: Path, home: Str) -> exec.Start {
 }
 
 pub fn Terminal.start(launch: Launch, scratch: Path, home: Str) -> Terminal {
+  // A copy is started with each of its launch's variables.
+  claim before exec.start(_, options) {
+    every name, value in launch.given_variables() {
+      any variable in options.env { variable.name == name and variable.value == value }
+    }
+  }
+
   command = exec.any_program(launch.program, launch.arguments)
   child = match exec.start(command, start_options(launch, scratch, home)) {
     :started(started) => started

@@ -16,6 +16,20 @@ table Problem   | reason: LogLine {
 
 // Returns the variables that are set for a copy whose scratch folder is `home`.
 pub fn for_copy(given: Variables, home: Str) -> Variables {
+  claim every name, value in given { result.get(name) == some(value) }
+
+  // Those that aren't named are as they always were.
+  claim every name: Text {
+    if not given.has(name) {
+      result.get(name) == match name {
+        "HOME" | "TMPDIR" => some(home)
+        "TERM" => some("xterm-256color")
+        "ESCDELAY" => some("25")
+        else => none
+      }
+    }
+  }
+
   var all: Variables = Map.of_pairs([
     ("HOME", home),
     ("TMPDIR", home),
