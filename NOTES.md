@@ -64,6 +64,8 @@
 - A hunt with no `--env` saves no `env`. A value that a later `--env` replaces isn't judged or saved.
 - A case's variables are judged after `--move`, and only when it's to be run, so `list` shows a case
   that `replay` refuses. A refusal never shows the value.
+- Variables that are only too large together, at about 2 MB, aren't refused by name. The program then
+  can't be started, which is an error like any other.
 - A crash report counts until the program reads another key, or more of a paste. Throwing a key away
   isn't reading it. Once the patience is over, just sending a key also ends it. A sanitizer's report
   of leaks and Python's KeyboardInterrupt aren't crash reports. Nor is an exception that Python says
