@@ -82,3 +82,105 @@ I saw each of these. They look deliberate, or nothing rules them out, but they c
 - **The limits that are already settled behave as README.md says.** A crash after the linger, a bare
   `ValueError: bad` and a wrapper that exits with 0 are all missed, and a report just before a quit
   with an error code is called a crash.
+
+## 2027-01-07, at 92eb562
+This looked where the review above didn't, and its findings aren't repeated. I tried what differs
+from one copy to the next, programs that poll for keys, and normal quits under sanitizers.
+
+I found nothing wrong with crash reports from Python 2.7, 3.6, 3.8 and 3.13, Rust, Java and Node, a
+copy's terminal modes and signals, daemons that it leaves, SIGKILL, stopping and continuing a hunt 20
+times, odd names in `--files`, a scratch folder that's removed or 300 folders deep, arguments that
+aren't UTF-8, cases with empty or NUL paths, a 1000×1000 screen, or 256 jobs with 1,024 open files.
+
+### Bugs, worst first
+Each was run in an empty folder, with `crashkeys` for the built program.
+
+**1. A crash that depends on a path's length is saved as a case that `check` may call `fixed`.** This
+is save.c, which stands for a program that puts `$HOME` and a typed name in one buffer:
+
+    #include <assert.h>
+    #include <stdio.h>
+    #include <stdlib.h>
+    #include <string.h>
+    int main() {
+      system("stty -icanon");
+      for (size_t size = strlen(getenv("HOME")); getchar() != EOF; size++) assert(size < 64);
+    }
+
+Then:
+
+    cc -o save save.c
+    crashkeys hunt --seed 1 --runs 48 ./save
+    for i in $(seq 30); do crashkeys check; done
+
+Every line should be `fails`. The program has no chance in it and wasn't changed, and SPEC.md promises
+a "repeatable sequence". The hunt saved four cases as shrunk. Of their 120 lines, 30 were `fails`, 72
+`flaky` and 18 `fixed`. Each of seeds 1 to 6 saved a shrunk case that was later called `fixed`.
+
+In 100 replays a copy's HOME was from 39 to 42 characters long. With a wrapper that sets one same HOME
+for every copy, all 180 lines of 30 checks were `fails`.
+
+**2. A normal quit is saved as a crash if ThreadSanitizer reports a leak.** This is t.c:
+
+    #include <pthread.h>
+    #include <stdio.h>
+    void *work(void *p) { return p; }
+    int main() { pthread_t t; pthread_create(&t, 0, work, 0); puts("Enter quits"); getchar(); }
+
+After `cc -g -fsanitize=thread -o t t.c`, `crashkeys hunt --seed 1 --runs 10 ./t` should find nothing.
+The program returns from `main`, "Quitting normally never counts as a crash", and NOTES.md says that a
+sanitizer's report of leaks isn't a crash report. The hunt saved `Enter` and `Ctrl+d` under
+`exit-66 (ThreadSanitizer: thread leak …/t.c:4 in main)`. With a memory leak under AddressSanitizer,
+it rightly finds nothing.
+
+**3. `--time 10s` takes over a quarter of an hour on a game that reads one key in each frame.** This
+is game.py:
+
+    import curses, time
+    def main(s):
+        s.nodelay(True)
+        while True:
+            s.addstr(0, 0, "key %5d" % s.getch()); time.sleep(0.1)
+    curses.wrapper(main)
+
+`crashkeys hunt --seed 2 --time 10s python3 "$PWD/game.py"` should take seconds, as it does with seed 1
+(15 s). It had printed only its seed when I stopped it after 16 minutes, with a single copy running.
+Seed 3 took 8½ minutes for 49 runs. NOTES.md says that a round is finished first, but not that one run
+can hold it up for so long. A replay of a paste of 300 characters takes 30 s, a hunt makes pastes of
+5,000, and no option limits them.
+
+**4. Each run costs 10 s if the program leaves line mode only to poll for a key,** as the usual
+`kbhit` for Linux does. This is kb.c:
+
+    #include <signal.h>
+    #include <stdio.h>
+    #include <termios.h>
+    #include <unistd.h>
+    int main() {
+      for (int frame = 0;; frame++) {
+        printf("\rframe %d", frame); fflush(stdout);
+        struct termios old, raw; char key = 0;
+        tcgetattr(0, &old); raw = old; raw.c_lflag &= ~(ICANON | ECHO); raw.c_cc[VMIN] = 0;
+        tcsetattr(0, TCSANOW, &raw); read(0, &key, 1);
+        tcsetattr(0, TCSANOW, &old);
+        if (key == 'x') raise(SIGSEGV);
+        usleep(100000);
+      }
+    }
+
+After `cc -o kb kb.c`, `crashkeys hunt --seed 1 --runs 48 ./kb` took nearly 8 minutes to find and shrink
+`x`. It should take about 20 s, as it does without the line that restores `old`. The program is ready
+from its first frame, and NOTES.md gives it time only "to leave line mode or read a key". A replay of
+`x` took 10 s, and ended at frame 100.
+
+With `usleep(120000)`, that replay said "still running", and a check called the hunt's two cases
+`flaky` and `fixed`. That's bug 1 of the review above, in a program that starts at once.
+
+### For the owner to decide
+- **A fix that turns a crash into a deadlock is `fixed`.** A script crashed on its first key. With
+  `exec sleep 1000` in place of the crash, `check --program` printed `fixed` and exited with 0, though
+  a hunt in it finds `freeze-stuck`. A crash's case has no later key to show that nothing listens.
+- **Each special key costs a whole patience if the program drops the rest of it.** One that waits in
+  `select`, reads a byte and calls `tcflush` took 6 s for `Up×3`.
+- **The C++ library's assertions have no place.** With `-D_GLIBCXX_ASSERTIONS`, a bad `v[1]` and a bad
+  `v.front()` were both a bare `SIGABRT`, so different bugs share a kind.
