@@ -255,6 +255,45 @@ test "a failure in a standard library goes by the call to it, and not by the way
   expect first != other_call and first == other_way
 }
 
+const leak_reports: List<Text> = [
+  """
+    ==41==ERROR: LeakSanitizer: detected memory leaks
+
+    Direct leak of 24 byte(s) in 1 object(s) allocated from:
+        #0 0x7f1210a4a6ac in __interceptor_malloc ../../src/libsanitizer/asan_malloc_linux.cpp:69
+        #1 0x55c45218e0e0 in load /app/load.c:3
+
+    SUMMARY: TOOLSanitizer: 24 byte(s) leaked in 1 allocation(s).
+    """,
+  """
+    WARNING: ThreadSanitizer: thread leak (pid=7)
+      Thread T1 (tid=8, finished) created by main thread at:
+        #0 pthread_create ../../src/libsanitizer/tsan_interceptors_posix.cpp:1001 (libtsan.so.2+0x5e)
+        #1 main t.c:4 (t+0x11c8)
+
+    SUMMARY: ThreadSanitizer: thread leak t.c:4 in main
+    """,
+  "SUMMARY: ThreadSanitizer: thread leak (/app/t+0x11c8) in main",
+  "SUMMARY: ThreadSanitizer: thread leak",
+]
+
+test "reports of leaks change nothing, wherever they come" {
+  leak = each(leak_reports).replace("TOOL", each("Address", "Leak"))
+  templates = Reporter.all.map(reporter => reporter.template.replace("LINE", "31"))
+  other = each(templates + failures_in_libraries + ["bye", "^\nNode.js v22"])
+  alone = site_in([other])
+  expect site_in([leak, other]) == alone
+  expect site_in([other, leak]) == alone
+  expect site_in([leak, leak, other, leak]) == alone
+}
+
+test "a sanitizer's other reports count, whatever their file is called" {
+  kind = each("data race", "heap-use-after-free", "lock-order-inversion (potential deadlock)")
+  file = each("t.c", "/thread leak/t.c", "/9 byte(s) leaked in May/t.c")
+  summary = "ThreadSanitizer: {kind} {file}:3 in work"
+  expect site_in(["SUMMARY: {summary}"]) == summary
+}
+
 table Overflow                              | report: Str | frame: Str | library: Str {
   python_limit                              | "Traceback (most recent call last):\nFRAMESRecursionError: maximum depth"
     | "  File \"/app/ui.py\", line LINE, in f\n"
