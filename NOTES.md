@@ -6,6 +6,10 @@
   and so are TMPDIR, XDG_DATA_HOME, XDG_STATE_HOME and XDG_CACHE_HOME outside the scratch folder. A
   folder of settings, such as XDG_CONFIG_HOME, is given like a path in an argument, though a program
   might write there too. Should fewer be refused, or more?
+- **Is an abort after a report of leaks a quit?** With `abort_on_error=1` in its options, a sanitizer
+  ends a program that leaks with SIGABRT. That looks the same as a real abort after a child's report
+  of leaks, so it's still a crash, as is an exit code that `--crash-code` names. Rule 19 is taken to
+  be about the report itself.
 
 ## Rules that must always hold
 1. A shorter sequence is accepted only if it fails in the same way on every one of several runs.
@@ -34,6 +38,7 @@
 16. Checking never changes, adds or removes a saved case.
 17. A saved case is run with the variables that its hunt was given, and keeps no others.
 18. A case with no `env` loads, and its copies get the usual variables.
+19. A report of leaks, of memory or of threads, never makes a quit a crash.
 
 ## Other rules
 - A key is sent once the last one has been read and all of the program's threads are asleep. There's
@@ -67,9 +72,9 @@
 - Variables that are only too large together, at about 2 MB, aren't refused by name. The program then
   can't be started, which is an error like any other.
 - A crash report counts until the program reads another key, or more of a paste. Throwing a key away
-  isn't reading it. Once the patience is over, just sending a key also ends it. A sanitizer's report
-  of leaks and Python's KeyboardInterrupt aren't crash reports. Nor is an exception that Python says
-  was "ignored" or "never retrieved". A Python thread's counts only if the main thread has none.
+  isn't reading it. Once the patience is over, just sending a key also ends it. Python's
+  KeyboardInterrupt isn't a crash report. Nor is an exception that Python says was "ignored" or
+  "never retrieved". A Python thread's counts only if the main thread has none.
 - A Python exception group goes by its first member that isn't a KeyboardInterrupt or a SystemExit,
   and isn't a crash report if it has no other. A value that Node throws goes by where it was thrown.
 - A report's place is its innermost frame. If that's in a standard library, the program's call is a

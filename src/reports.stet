@@ -5,7 +5,7 @@
 // Returns none if the output has no report that's known here.
 pub fn find_site(output: [u8]) -> Text? {
   text = without_escapes(output).utf8_lossy()
-  lines = text.lines()
+  lines = without_leaks(text.lines())
   sanitizer(lines)
     else python(lines)
     else rust(lines)
@@ -48,6 +48,36 @@ fn cuts_sequence_short(rest: [u8]) -> Bool {
     or abort_messages.any(message => rest.starts_with(message))
 }
 
+// A sanitizer reports leaks when a program quits normally. Such a report runs from its heading to
+// its summary.
+fn without_leaks(lines: [Str]) -> List<Str> {
+  var kept = List<Str>(), heading: Size? = none
+  for line in lines {
+    (before, some(finding)) = line.cut_text("Sanitizer: ") else {
+      kept.push(line)
+      continue
+    }
+
+    if not is_leak(finding) {
+      heading = none
+      kept.push(line)
+    } else if before.contains("SUMMARY: ") {
+      if heading.take() is some(start) { kept.truncate(start) }
+    } else {
+      heading = kept.size
+    }
+  }
+
+  kept
+}
+
+// This goes by the first words, since a file's name may follow them.
+fn is_leak(finding: Str) -> Bool {
+  finding.starts_with("thread leak")
+    or finding.starts_with("detected memory leaks")
+    or (finding.cut(' ').1 else "").starts_with("byte(s) leaked in ")
+}
+
 // Returns what follows `marker` in the first line that has it, and the lines below that one. A
 // marker needn't begin its line, because a full-screen program crashes with its cursor anywhere.
 fn after(lines: [Str], marker: Str) -> (Str, [Str])? {
@@ -84,9 +114,6 @@ fn called_from(stack: [Frame]) -> Text {
 fn sanitizer(lines: [Str]) -> Text? {
   at = try lines.find_where(line => line.contains("SUMMARY: ") and line.contains("Sanitizer: "))
   summary = try lines[at].cut_text("SUMMARY: ").1
-
-  // Leaks are reported when a program quits normally.
-  if summary.contains(" leaked in ") { return none }
   stack = lines[..at].filter_map(line => sanitizer_frame(line))
   if summary.cut_text(" stack-overflow ") is (tool, some(_))
       and recursion_in(stack) is some(place) {
