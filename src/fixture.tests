@@ -52,3 +52,13 @@ test "a link in place of the scratch folder isn't followed" {
 
   expect io.list_names("/tmp") == [] and mode_of("/mine/locked") == 0o500
 }
+
+test "each scratch folder is new and private, and all have paths of one length" {
+  paths = List.filled_by(200, _ => Fixture {}.with_copy(scratch => {
+    expect io.list_names(scratch) == [] and mode_of(scratch) == 0o700
+    scratch.display()
+  }))
+
+  expect Set.of(paths).size == paths.size
+  expect Set.of(paths.map(path => path.size)).size == 1
+}
