@@ -1,5 +1,6 @@
 // The files that each scratch folder starts with. They're read once, so that every copy gets the
 // same ones even if their folder changes during a hunt.
+import codec
 import error
 import file_details
 import io
@@ -31,16 +32,26 @@ pub fn Fixture.load(folder: Text?) -> Fixture {
 
 // Calls `work` with a scratch folder that has these files, and then removes the folder.
 pub fn Fixture.with_copy<T: Owned, E>(self, work: fn(Path) -> T fails E | io.Error) -> T {
-  io.with_temp_folder(scratch => {
+  // A crash may depend on the length of its path, which `io.with_temp_folder` would vary.
+  scratch: Path = "{io.temp_folder()}/copy-{codec.hex(Random.bytes(16))}"
+  as_cleanup(() => file_details.make_folder(scratch, 0o700, durable: false))
+  done = {
     @copy_into(scratch)
-    done = work(scratch) catch e {
-      unlock(scratch)
-      fail e
-    }
+    work(scratch)
+  } catch e {
+    remove(scratch)
+    fail e
+  }
 
-    unlock(scratch)
-    done
-  })
+  remove(scratch)
+  done
+}
+
+fn remove(scratch: Path) {
+  unlock(scratch)
+  as_cleanup(() => io.remove_tree(scratch, durable: false)) catch e {
+    Log.line("crashkeys: {scratch} was left behind: {e}")
+  }
 }
 
 // A copy may have made folders read-only, and then only root could empty them.
