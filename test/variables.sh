@@ -112,4 +112,32 @@ if grep -q '"env"' plain/*/*.json; then fail "an env in: $(cat plain/*/*.json)";
 mkdir -p files/home
 expect_exit 0 hunt --files files --env HOME=home sh -c \
   'mkdir "$HOME/once" || kill -11 $$; stty -icanon -echo; echo ready; cat >/dev/null'
+
+# So is each of these folders, even if the program goes elsewhere. None of them can lie outside.
+mkdir elsewhere
+for name in HOME TMPDIR XDG_CONFIG_HOME XDG_DATA_HOME XDG_STATE_HOME XDG_CACHE_HOME; do
+  expect_exit 0 hunt --env $name=. sh -c \
+    "cd $PWD/elsewhere; mkdir \$$name/lock || kill -11 \$\$; stty -icanon; cat"
+  [ -z "$(ls elsewhere)" ] || fail "a lock was left through $name"
+  expect_output 2 "$PROGRAM" hunt --runs 1 --env $name=/old/settings cat < /dev/null
+  expect_error $name
+  case_with case.json "{\"$name\":\"/old/settings\"}"
+  expect_output 2 "$PROGRAM" replay case.json < /dev/null
+  expect_error $name
+done
+
+# They have the copy's files, and the case keeps them as they were given.
+echo one > files/name.txt
+echo two > files/home/mode.txt
+cat > app <<'END'
+stty -icanon -echo; cd /
+echo "$(cat "$HOME/name.txt") $(cat "$XDG_CONFIG_HOME/mode.txt") [$XDG_DATA_HOME] $APP_DIR"
+head -c 1 >/dev/null; kill -11 $$
+END
+expect_exit 1 hunt -o homes --files files --env HOME=. --env XDG_CONFIG_HOME=home \
+  --env XDG_DATA_HOME= --env APP_DIR=home sh "$PWD/app"
+grep -qF '"env":{"HOME":".","XDG_CONFIG_HOME":"home","XDG_DATA_HOME":"","APP_DIR":"home"}' \
+  homes/*/*.json || fail "other values in: $(cat homes/*/*.json)"
+expect_exit 1 "$PROGRAM" replay homes/*/*.json
+expect_line '| one two [] home'
 expect_tidy
