@@ -1,11 +1,6 @@
 # Notes
 
 ## Open questions about the spec
-- **May copies share a home?** The ticket lets `--env` replace any variable, but with `HOME=/some/where`
-  each copy would start with what the others had left there. Rule 5 outranks it, so that's refused,
-  and so are TMPDIR, XDG_DATA_HOME, XDG_STATE_HOME and XDG_CACHE_HOME outside the scratch folder. A
-  folder of settings, such as XDG_CONFIG_HOME, is given like a path in an argument, though a program
-  might write there too. Should fewer be refused, or more?
 - **Is an abort after a report of leaks a quit?** With `abort_on_error=1` in its options, a sanitizer
   ends a program that leaks with SIGABRT. That looks the same as a real abort after a child's report
   of leaks, so it's still a crash, as is an exit code that `--crash-code` names. Rule 19 is taken to
@@ -39,6 +34,8 @@
 17. A saved case is run with the variables that its hunt was given, and keeps no others.
 18. A case with no `env` loads, and its copies get the usual variables.
 19. A report of leaks, of memory or of threads, never makes a quit a crash.
+20. Copies never share a folder through HOME, TMPDIR, XDG_CONFIG_HOME, XDG_DATA_HOME, XDG_STATE_HOME
+    or XDG_CACHE_HOME. No other variable is refused for the folder that it names.
 
 ## Other rules
 - A key is sent once the last one has been read and all of the program's threads are asleep. There's
@@ -64,6 +61,8 @@
 - A copy's HOME and TMPDIR are its scratch folder, TERM is xterm-256color and ESCDELAY is 25. It gets
   the user's other variables, except XDG_*, TMUX*, LINES and COLUMNS, and writes no core file. A
   variable from `--env` or its case takes the place of any of those, even one that's held back.
+- A copy gets a relative value for one of rule 20's variables as an absolute path, with no `.` in it.
+  That folder isn't made for it, so any but `.` has to come from `--files` or the program.
 - A PATH that's given is also where a program with no slash in its name is looked up, as with `env`.
   That goes for `--program` too.
 - A hunt with no `--env` saves no `env`. A value that a later `--env` replaces isn't judged or saved.

@@ -74,7 +74,9 @@ pub fn Terminal.start(launch: Launch, scratch: Path, home: Str) -> Terminal {
   // A copy is started with each of its launch's variables.
   claim before exec.start(_, options) {
     every name, value in launch.given_variables() {
-      any variable in options.env { variable.name == name and variable.value == value }
+      any variable in options.env {
+        variable.name == name and variables.stands_for(variable.value, name, value, home)
+      }
     }
   }
 

@@ -14,9 +14,26 @@ table Problem   | reason: LogLine {
   shared_folder | "each copy has to start fresh, so it needs a relative path with no .. in it"
 }
 
+// Returns whether a program keeps its files in the folder that this variable names.
+fn is_own_folder(name: Str) -> Bool {
+  name is "HOME" | "TMPDIR"
+    or name is "XDG_CONFIG_HOME" | "XDG_DATA_HOME" | "XDG_STATE_HOME" | "XDG_CACHE_HOME"
+}
+
+// Whether a copy may get `actual` for a variable that was given as `value`.
+pub spec fn stands_for(actual: Str, name: Str, value: Str, home: Str) -> Bool {
+  if is_own_folder(name) and not value.is_empty() {
+    actual.starts_with(home)
+  } else {
+    actual == value
+  }
+}
+
 // Returns the variables that are set for a copy whose scratch folder is `home`.
 pub fn for_copy(given: Variables, home: Str) -> Variables {
-  claim every name, value in given { result.get(name) == some(value) }
+  claim every name, value in given {
+    result.get(name) is some(actual) and stands_for(actual, name, value, home)
+  }
 
   // Those that aren't named are as they always were.
   claim every name: Text {
@@ -37,8 +54,27 @@ pub fn for_copy(given: Variables, home: Str) -> Variables {
     ("ESCDELAY", "25"),  // ncurses would wait a second after Esc.
   ])
 
-  for name, value in given { all[name] = value }
+  for name, value in given {
+    all[name] = if is_own_folder(name) and not value.is_empty() {
+      inside(home, value)
+    } else {
+      value
+    }
+  }
+
   all
+}
+
+// Returns a path that leads to the same place even if the program changes its working folder.
+fn inside(home: Str, relative: Str) -> Text {
+  claim result.starts_with(home)
+
+  var path: Text = home
+  for name in relative.split('/') {
+    if name is not "" | "." { path.add("/{name}") }
+  }
+
+  path
 }
 
 fn is_name(name: Str) -> Bool {
@@ -49,12 +85,9 @@ fn is_name(name: Str) -> Bool {
 
 // Returns whether a copy would keep its files outside its scratch folder, for the next to find.
 fn shares_folder(name: Str, value: Str) -> Bool {
-  leads_out = value.starts_with("/") or value.split('/').has("..")
-  match name {
-    "HOME" | "TMPDIR" => leads_out or value.is_empty()
-    "XDG_DATA_HOME" | "XDG_STATE_HOME" | "XDG_CACHE_HOME" => leads_out  // Empty means under HOME.
-    else => false
-  }
+  if not is_own_folder(name) { return false }
+  if value.is_empty() { return name is "HOME" | "TMPDIR" }  // An empty XDG folder is under HOME.
+  value.starts_with("/") or value.split('/').has("..")
 }
 
 fn problem_with(name: Str, value: Str) -> Problem? {

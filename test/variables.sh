@@ -31,7 +31,7 @@ case_with case.json '{"ESCDELAY":"9","COLUMNS":"7","TMUX":"t","XDG_DATA_DIRS":"/
 expect_shown '$TERM $ESCDELAY $COLUMNS $TMUX $XDG_DATA_DIRS $APP_MODE [$LINES$XDG_CONFIG_HOME]' \
   'xterm-256color 9 7 t /d mine []'
 case_with case.json '{"HOME":"home"}'
-expect_shown '$HOME $([ "$TMPDIR" -ef . ] && echo scratch)' 'home scratch'
+expect_shown '${HOME#"$TMPDIR"} $([ "$TMPDIR" -ef . ] && echo scratch)' '/home scratch'
 
 # A program is looked up in its case's PATH.
 mkdir bin
