@@ -9,6 +9,7 @@
 #include <string.h>
 #include <sys/ptrace.h>
 #include <sys/socket.h>
+#include <sys/wait.h>
 #include <termios.h>
 #include <time.h>
 #include <unistd.h>
@@ -68,6 +69,32 @@ static void stop_child(int is_traced) {
   _exit(0);
 }
 
+// Sends this signal to itself or to its group, and waits until it's continued.
+static void suspend(int target, int stop) {
+  sigset_t woken;
+  sigemptyset(&woken);
+  sigaddset(&woken, SIGCONT);
+  sigprocmask(SIG_BLOCK, &woken, NULL);
+  kill(target, stop);
+  sigwait(&woken, &stop);
+}
+
+// This is how a full-screen program takes the terminal's own SIGTSTP.
+static void on_suspend(int stop) {
+  signal(stop, SIG_DFL);
+  sigrelse(stop);
+  suspend(getpid(), stop);
+  signal(stop, on_suspend);
+}
+
+// Goes on in a child, as a program does that's run by a script.
+static void wrap(void) {
+  int status;
+  if (fork() == 0) return;
+  wait(&status);
+  exit(WIFSIGNALED(status) ? 128 + WTERMSIG(status) : WEXITSTATUS(status));
+}
+
 #define STEP(name) else if (strcmp(step, name) == 0)
 
 static void take(const char *step) {
@@ -89,6 +116,14 @@ static void take(const char *step) {
   STEP("connect") { socketpair(AF_UNIX, SOCK_STREAM, 0, pair); wait_for_reply(pair[0]); }
   STEP("traced-child") stop_child(1);
   STEP("stopped-job") stop_child(0);
+  STEP("no-signals") { key_mode.c_lflag &= ~ISIG; take("key-mode"); }
+  STEP("suspend") suspend(getpid(), SIGTSTP);
+  STEP("suspend-group") suspend(0, SIGTSTP);
+  STEP("stop") suspend(getpid(), SIGSTOP);
+  STEP("catch-suspend") signal(SIGTSTP, on_suspend);
+  STEP("abort-on-suspend") signal(SIGTSTP, (void (*)(int))abort);
+  STEP("abort-on-continue") signal(SIGCONT, (void (*)(int))abort);
+  STEP("wrapped") wrap();
   STEP("heading") printf("Traceback (most recent call last):\n");
   STEP("place") printf("  File \"app.py\", line 7, in main\nValueError: bad\n");
   STEP("report") { take("heading"); take("place"); }

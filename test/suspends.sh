@@ -2,6 +2,7 @@
 # A program that suspends itself is stopped and continued, as it would be in a shell.
 set -eu
 . "$(dirname "$0")/common.sh"
+. "$tests/steps.sh"
 
 cat > app <<'END'
 trap 'woke=1' CONT; stty -icanon -echo -isig; echo ready; head -c 1 >/dev/null
@@ -35,4 +36,32 @@ END
 cc -o waiter waiter.c
 expect_exit 0 "$PROGRAM" hunt --seed 1 --runs 100 ./waiter
 expect_text ', and 0 failed.'
+
+# However, whenever and on whichever key it suspends itself, it's continued just then.
+suspends_by() {
+  for key in ^z z; do
+    for before in '' sleep spin 'line-mode sleep'; do
+      check "$1 no-signals key $before $2 key-mode key abort" "$key x" '2 keys: SIGABRT'
+    done
+  done
+
+  check "$1 no-signals $2 key $2 key $2 key quit" '^z ^z q' '3 keys: quit normally'
+  check "$1 no-signals key $2 20000" '^z a' '2 keys: freeze-stuck'
+}
+
+for start in '' wrapped; do
+  for way in suspend suspend-group stop; do suspends_by "$start" $way & done
+
+  # The terminal's own signal stops it too, after any handler has run.
+  check "$start key abort" '^z x' '2 keys: SIGABRT' &
+  check "$start catch-suspend key abort" '^z ^z x' '3 keys: SIGABRT' &
+  check "$start abort-on-continue key key" '^z x' '1 key: SIGABRT' &
+  for _ in $(seq 20); do check "$start abort-on-suspend key key" '^z x' '1 key: SIGABRT' & done
+
+  # One that doesn't suspend itself is never continued.
+  check "$start abort-on-continue no-signals key key quit" '^z q' '2 keys: quit normally' &
+done
+
+wait
+expect_none_wrong
 expect_tidy
