@@ -56,8 +56,9 @@
 - A spin that begins over 40 ms after the last key is a freeze only if it outlasts the linger by a
   patience.
 - The terminal answers queries, such as where the cursor is. Leaving an answer unread isn't a freeze.
-- Ctrl-S isn't sent while the terminal would take it as "stop output". A program that suspends
-  itself is continued.
+- Ctrl-S isn't sent while the terminal would take it as "stop output".
+- A copy runs as a shell's foreground job would, so its parent is another process of this tool. If it
+  stops, by itself or by Ctrl-Z, it's continued at once, as by `fg`. It gets no SIGCONT otherwise.
 - A copy's HOME and TMPDIR are its scratch folder, TERM is xterm-256color and ESCDELAY is 25. It gets
   the user's other variables, except XDG_*, TMUX*, LINES and COLUMNS, and writes no core file. A
   variable from `--env` or its case takes the place of any of those, even one that's held back.

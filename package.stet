@@ -7,4 +7,5 @@ limits src/main.stet
   may run anything
   only src/fixture, src/terminal may use system.any_path
   only src/cases may use system.Path.any_links
-  only src/terminal may use programs, exec.any_program, system.any_setting
+  only src/job, src/terminal may use programs
+  only src/job may use exec.any_program, system.any_setting, ProcessControl

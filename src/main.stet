@@ -11,6 +11,7 @@ import ./check
 import ./fixture { Fixture }
 import ./generate { Recipe }
 import ./hunt { Plan }
+import ./job
 import ./keys
 import ./launch { Launch, Side }
 import ./moves { Move }
@@ -269,6 +270,7 @@ fn run(command: Command) -> u8 {
 }
 
 fn main() -> u8 {
+  if job.play_role() { return 0 }
   command = cli.read<Command>("crashkeys") catch e { return cli.report(e) }
 
   // A signal cancels the runs, which then remove their scratch folders and save what was found.

@@ -8,12 +8,14 @@ import unix
 // - `is_busy`: some thread is running, or a process came or went as it was looked at.
 // - `is_suspended`: something in the program's own process group is stopped. A shell's stopped job
 //   or a debugger's subject is only asleep.
+// - `has_stop_due`: a thread is about to take a SIGTSTP, which a SIGCONT would throw away.
 // - `switches`: how often the threads have left the processor. If two samples agree on this and
 //   neither is busy, all the threads were asleep at once.
 // - `bytes_read`: from any file, and not just the terminal.
 pub data Activity {
   is_busy: Bool = false,
   is_suspended: Bool = false,
+  has_stop_due: Bool = false,
   is_reading_terminal: Bool = false,
   switches: Size = 0,
   bytes_read: Size = 0,
@@ -57,6 +59,10 @@ fn Activity.add_process(edit self, pid: Int, program: Int, edit children: List<I
       'T' => if process_group(pid) == process_group(program) { @is_suspended = true }
       't' => {}
       'S' => if is_terminal_read(io.read("{folder}/wchan")) { @is_reading_terminal = true }
+      'R' => {
+        @is_busy = true
+        if has_stop(status, "ShdPnd") and not has_stop(status, "SigBlk") { @has_stop_due = true }
+      }
       else => @is_busy = true
     }
 
@@ -81,6 +87,13 @@ fn field(file: [u8], name: Str) -> [u8] {
 
   // Linux always writes it, but a /proc that a container emulates may not.
   fail error.other("a file in /proc has no {name}")
+}
+
+// Returns whether SIGTSTP is in a set of signals, which is in hex with a bit for each.
+fn has_stop(status: [u8], name: Str) -> Bool {
+  signals = field(status, name).last_items(8).parse_digits(16)
+    else fail error.other("{name} in /proc isn't a set of signals")
+  ((signals >> (unix.SignalKind.tstp.number - 1)) & 1) == 1
 }
 
 fn add_count(edit total: Size, file: [u8], name: Str) {

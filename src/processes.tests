@@ -5,11 +5,19 @@ with Fs, Disk, FileInfo, FileControl = FakeDisk.new()
 fn put(path: Str, text: Str) { Fs.files[path] = copy text.bytes }
 
 // Adds a thread that has been switched out 3 times, to a process that has read 100 bytes.
-fn add_thread(pid: Int, thread: Int, state: Str, children: Str = "", wchan: Str = "do_wait") {
+fn add_thread(
+  pid: Int,
+  thread: Int,
+  state: Str,
+  children: Str = "",
+  wchan: Str = "do_wait",
+  signals: Str = "ShdPnd:\t0\nSigBlk:\t0",
+) {
   folder = "/proc/{pid}/task/{thread}"
   put(
     "{folder}/status",
-    "Name:\tapp\nState:\t{state}\nvoluntary_ctxt_switches:\t2\nnonvoluntary_ctxt_switches:\t1\n",
+    "Name:\tapp\nState:\t{state}\n{signals}\n"
+      + "voluntary_ctxt_switches:\t2\nnonvoluntary_ctxt_switches:\t1\n",
   )
   put("{folder}/children", children)
   put("{folder}/wchan", wchan)
@@ -40,6 +48,17 @@ test "a process that has vanished isn't taken for one at rest" {
 test "a suspended program is noticed" {
   add_thread(10, 10, "T (stopped)")
   expect sample(10).is_suspended
+}
+
+test "a SIGTSTP is due only if it's waiting for a running thread that hasn't blocked it" {
+  // After a vfork, a parent is in state D for as long as its child is stopped.
+  state = each("R", "D", "T")
+  stop = "0000000000080000"
+  others = "fffffffffff7ffff"
+  waiting = each(stop, others)
+  blocked = each(stop, others)
+  add_thread(10, 10, state, signals: "ShdPnd:\t{waiting}\nSigBlk:\t{blocked}")
+  expect sample(10).has_stop_due == (state == "R" and waiting == stop and blocked == others)
 }
 
 test "a child keeps the program from rest only if it's working, or is about to be continued" {

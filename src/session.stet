@@ -137,7 +137,9 @@ pub fn run(launch: Launch, files: Fixture, sequence: [Key]) -> Run {
 
     (seeming, keys_sent) = session.play(sequence)
     outcome = session.confirm(seeming)
-    session.terminal.kill()
+
+    // It mustn't write to a folder that's being removed.
+    session.terminal.job.kill()
     last_screen = session.terminal.screen.frame(0).text()
     var ran = Run { outcome, keys_sent, sightings: take session.sightings, last_screen }
     if session.final_report is some(report) { ran.end_at(report) }
@@ -406,16 +408,16 @@ fn Session.watch(edit self, wait: Wait) -> Watched {
 // all that they printed has been shown. If it's suspended, it's continued.
 fn Session.sample(edit self) -> (processes.Activity, Bool) {
   @terminal.exchange()
-  activity = processes.sample(@terminal.pid)
+  activity = processes.sample(@terminal.job.pid)
   @bytes_read = activity.bytes_read
   @terminal.check_reading()
-  if activity.is_suspended { @terminal.resume() }
+  if activity.is_suspended and not activity.has_stop_due { @terminal.job.resume() }
   if activity.is_busy or activity.is_suspended { return (activity, false) }
 
   // One thread may have woken another as they were looked at, so look again.
   printed = @terminal.bytes_printed
   @terminal.exchange()
-  (activity, @terminal.bytes_printed == printed and processes.sample(@terminal.pid) == activity)
+  (activity, @terminal.bytes_printed == printed and processes.sample(@terminal.job.pid) == activity)
 }
 
 // Returns none while the program is running.

@@ -8,6 +8,7 @@ import system { FileTime }
 import tasks
 import unix
 import extra/tui
+import ./job { Job, Order }
 import ./launch { Launch }
 import ./outcomes { Ending }
 import ./processes
@@ -31,14 +32,13 @@ const unread_mark = FileTime.from_seconds(0)
 // - `reads_seen`: how many looks have found that it had read more of its keys.
 // - `read_at`: when the last of those looks was.
 pub type Terminal {
-  child: exec.Child,
+  pub readonly job: Job,
   master: net.ConnId,
   device: Path?,
   shows_reads: Bool,
   unsent: List<u8> = [],
   late_replies: List<u8> = [],
   has_backlog: Bool = false,
-  pub readonly pid: Int,
   pub readonly screen: tui.Pane,
   pub transcript: Transcript,
   pub readonly bytes_printed: Int = 0,
@@ -47,7 +47,7 @@ pub type Terminal {
   pub readonly read_at: MonotonicTime = MonotonicTime.distant_past(),
 }
 
-fn start_options(launch: Launch, scratch: Path, home: Str) -> exec.Start {
+fn start_options(launch: Launch, scratch: Path) -> exec.Start {
   exec.Start {
     input: :terminal,
     output: :terminal,
@@ -57,10 +57,8 @@ fn start_options(launch: Launch, scratch: Path, home: Str) -> exec.Start {
     folder: scratch,
     group: :tree(0s),
     limits: [exec.ResourceLimit { resource: :core, soft: 0, hard: 0 }],
-    env: variables.for_copy(launch.given_variables(), home)
-      .map((name, value) => exec.Variable { name: system.any_setting(name), value }),
 
-    // These hold back only the user's own variables, and none in `env`.
+    // These hold back only the user's own variables, and none that the copy is given.
     settings: [
       exec.unset("XDG_*"),
       exec.unset("TMUX*"),
@@ -72,32 +70,25 @@ fn start_options(launch: Launch, scratch: Path, home: Str) -> exec.Start {
 
 pub fn Terminal.start(launch: Launch, scratch: Path, home: Str) -> Terminal {
   // A copy is started with each of its launch's variables.
-  claim before exec.start(_, options) {
+  claim before Job.start(order, _) {
     every name, value in launch.given_variables() {
-      any variable in options.env {
-        variable.name == name and variables.stands_for(variable.value, name, value, home)
-      }
+      order.env.get(name) is some(actual) and variables.stands_for(actual, name, value, home)
     }
   }
 
-  command = exec.any_program(launch.program, launch.arguments)
-  child = match exec.start(command, start_options(launch, scratch, home)) {
-    :started(started) => started
-    :not_runnable => fail error.other("{launch.program} isn't a program")
-    :failed(reason) => fail error.other("can't start {launch.program}: {reason}")
-  }
-
-  master = Exec.stream(child, :input) else panic("its input is a terminal")
-  pid = Exec.pid(child)
+  env = variables.for_copy(launch.given_variables(), home)
+  order = Order { program: launch.program, arguments: launch.arguments, env }
+  started = Job.start(order, start_options(launch, scratch))
+  master = started.terminal() else panic("its input is a terminal")
   screen = tui.Pane.new(launch.columns, launch.rows, 0)
-  device = processes.terminal_number(pid).map(number => system.any_path("/dev/pts/{number}"))
+  device =
+    processes.terminal_number(started.pid).map(number => system.any_path("/dev/pts/{number}"))
   shows_reads = Process.uname(:release) is :ok(release) and stamps_every_read(release)
   Terminal {
-    child,
+    job: started,
     master,
     device,
     shows_reads,
-    pid,
     screen,
     transcript: Transcript.new(launch.patience()),
   }
@@ -253,24 +244,10 @@ fn size_before(replies: [u8], input: [u8]) -> Size {
   if replies.ends_with(input) { 0 } else { (input.strip_suffix(replies) else input).size }
 }
 
-// Continues a program that has suspended itself, as a user would with `fg`.
-pub fn Terminal.resume(self) {
-  // It fails only if the program has gone, which `ending` will say.
-  _ = Exec.signal(@child, :cont, true)
-}
-
 // Returns none while the program is running.
 pub fn Terminal.ending(edit self) -> Ending? {
-  if not Exec.has_ended(@child) { return none }
+  if not @job.has_ended() { return none }
   @exchange()
   @check_reading()
-  match exec.wait_for_end(@child) {
-    :exited(code) => :exited(code)
-    :killed(signal) => :killed(signal)
-    :gone | :timed_out => fail error.other("can't tell how the program ended")
-  }
+  @job.wait_for_end()
 }
-
-// Kills the copy, and waits until it's gone, so that it can't write to a folder that's being
-// removed.
-pub fn Terminal.kill(self) { _ = exec.stop(@child, :kill, 0s) }

@@ -43,6 +43,14 @@ END
 (export MINE=kept XDG_CONFIG_HOME=/real TMUX_PANE=1 LINES=5 COLUMNS=5 && replay 0)
 expect_line '| xterm-256color 25 kept [] core 0'
 
+# From the start it leads the foreground group, and it has no file open but its terminal.
+cat > app <<'END'
+read -r _ _ _ _ group _ _ foreground _ < /proc/$$/stat
+[ "$group $foreground" = "$$ $$" ] && [ ! -e /proc/$$/fd/3 ] && echo in front
+END
+replay 0
+expect_line '| in front'
+
 # Its folder's name isn't a part of its failure, however the way to that folder is spelled.
 ln -s scratch link
 for TMPDIR in "$PWD/scratch" "$PWD/scratch/" "$PWD/link" scratch; do

@@ -61,6 +61,14 @@ replay 1 exit-1 c
 launch="\"program\":\"sh\",\"arguments\":[\"-c\",\"$PWD/subject; exit \$?\"]"
 replay 1 SIGSEGV v
 
+# A signal isn't taken for the exit code that a shell would give for it.
+for signal in 11:SIGSEGV 9:SIGKILL 32:signal-32; do
+  number=${signal%:*}
+  launch="\"program\":\"sh\",\"arguments\":[\"-c\",\"kill -$number \$\$\"]"
+  launch="$launch,\"quit_codes\":[$number,$((128 + number))]"
+  replay 1 "${signal#*:}"
+done
+
 # This one stays in line mode, where the terminal does the editing.
 launch='"program":"sh","arguments":["-c","while read w; do [ $w = no ] && kill -11 $$; done"]'
 replay 1 SIGSEGV a enter n x backspace o enter

@@ -95,6 +95,15 @@ static void wrap(void) {
   exit(WIFSIGNALED(status) ? 128 + WTERMSIG(status) : WEXITSTATUS(status));
 }
 
+// Runs a child that takes the terminal, as a shell does, and doesn't give it back.
+static void lose_terminal(void) {
+  if (fork() != 0) { wait(NULL); return; }
+  signal(SIGTTOU, SIG_IGN);
+  setpgid(0, 0);
+  tcsetpgrp(0, getpid());
+  _exit(0);
+}
+
 #define STEP(name) else if (strcmp(step, name) == 0)
 
 static void take(const char *step) {
@@ -123,6 +132,7 @@ static void take(const char *step) {
   STEP("catch-suspend") signal(SIGTSTP, on_suspend);
   STEP("abort-on-suspend") signal(SIGTSTP, (void (*)(int))abort);
   STEP("abort-on-continue") signal(SIGCONT, (void (*)(int))abort);
+  STEP("lose-terminal") lose_terminal();
   STEP("wrapped") wrap();
   STEP("heading") printf("Traceback (most recent call last):\n");
   STEP("place") printf("  File \"app.py\", line 7, in main\nValueError: bad\n");

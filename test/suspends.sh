@@ -58,6 +58,11 @@ for start in '' wrapped; do
   check "$start abort-on-continue key key" '^z x' '1 key: SIGABRT' &
   for _ in $(seq 20); do check "$start abort-on-suspend key key" '^z x' '1 key: SIGABRT' & done
 
+  # So does using a terminal that it has lost, which it's then given back.
+  for use in '' key-mode; do
+    check "$start key lose-terminal $use key abort" 'a x' '2 keys: SIGABRT' &
+  done
+
   # One that doesn't suspend itself is never continued.
   check "$start abort-on-continue no-signals key key quit" '^z q' '2 keys: quit normally' &
 done
