@@ -1,0 +1,53 @@
+#!/bin/sh
+# A case is only fixed if its last key was read, and a program has all of its time to start.
+set -eu
+. "$(dirname "$0")/common.sh"
+segfault='{"kind":"signal","number":11}'
+
+# Prints the launch of a shell that runs these commands, with this patience.
+shell() { printf '"program":"sh","arguments":["-c","%s"],"patience_ms":%s' "$1" "${2:-2000}"; }
+loading='echo Loading; sleep 1.5'
+
+write_case slow/1.json "$segfault" shrunk \
+  "$(shell "$loading; stty -icanon -echo; head -c 1 >/dev/null; kill -11 \$\$" 1000)" x
+write_case slow/2.json "$segfault" shrunk "$(shell "$loading; stty -icanon -echo; cat >/dev/null" 1000)" x
+expect_output 1 "$PROGRAM" check --jobs 6 slow <<'END'
+fails slow/1.json: SIGSEGV
+fixed slow/2.json
+2 cases: 1 fails, 1 fixed
+END
+expect_output 1 "$PROGRAM" replay slow/1.json <<'END'
+Keys: x
+| Loading
+| x
+After 1 key: SIGSEGV
+END
+
+write_case unread/1.json "$segfault" shrunk "$(shell 'exec sleep 60' 400)" a b
+write_case unread/2.json "$segfault" shrunk "$(shell "$loading; exit 2" 1000)" x
+write_case unread/3.json "$segfault" unrepeatable "$(shell "echo 'Press Enter'; cat >/dev/null" 400)" x
+write_case unread/4.json "$segfault" shrunk "$(shell 'echo Name; read name; cat >/dev/null' 400)" x enter y
+expect_output 2 "$PROGRAM" check --repeats 2 --jobs 8 unread <<'END'
+unsure unread/1.json: keys unread
+unsure unread/2.json: keys unread
+unsure unread/3.json: keys unread
+unsure unread/4.json: keys unread
+4 cases: 4 unsure
+END
+
+# None of these waits for its time to start.
+started=$(date +%s)
+write_case read/1.json "$segfault" shrunk "$(shell 'echo Name; cat >/dev/null' 60000)" x enter
+write_case read/2.json "$segfault" shrunk "$(shell 'echo Name; exec cat >/dev/null' 60000)" ^c
+write_case read/3.json "$segfault" shrunk "$(shell 'echo Name; cat >/dev/null' 60000)"
+expect_output 0 "$PROGRAM" check read <<'END'
+fixed read/1.json
+fixed read/2.json
+fixed read/3.json
+3 cases: 3 fixed
+END
+
+# Nor does a hunt.
+expect_exit 0 "$PROGRAM" hunt --seed 1 --runs 24 --max-keys 3 --patience 60s sh -c 'exec cat'
+[ $(($(date +%s) - started)) -lt 60 ] || fail 'a run waited for a program to start in vain'
+expect_tidy
