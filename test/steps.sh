@@ -2,15 +2,27 @@
 cc -w -pthread -o steps "$tests/steps.c"
 patience=2000 linger=
 
+# Writes a case with this failure, steps and keys, and names it in case_file.
+write_steps() {
+  case_file=$(mktemp ./case.XXXXXX)
+  printf '{"failure":%s,"status":"shrunk","launch":{%s,%s,%s},"keys":[%s]}' "$1" \
+    "\"program\":\"$PWD/steps\"" "\"arguments\":[$(printf '"%s"\n' $2 | paste -sd, -)]" \
+    "\"patience_ms\":$patience${linger:+,\"linger_ms\":$linger}" "$(keys_json $3)" > "$case_file"
+}
+
 # Replays the keys in the second argument on a program that takes the steps in the first, and
 # expects the verdict in the third. Several of these run at once, and each notes a wrong answer.
 check() {
-  case_file=$(mktemp ./case.XXXXXX)
-  printf '{"failure":{"kind":"stuck"},"status":"shrunk","launch":{%s,%s,%s},"keys":[%s]}' \
-    "\"program\":\"$PWD/steps\"" "\"arguments\":[$(printf '"%s"\n' $1 | paste -sd, -)]" \
-    "\"patience_ms\":$patience${linger:+,\"linger_ms\":$linger}" "$(keys_json $2)" > "$case_file"
+  write_steps '{"kind":"stuck"}' "$1" "$2"
   verdict=$("$PROGRAM" replay "$case_file" 2>&1 | grep -E '^(After |crashkeys: )') || true
   [ "$verdict" = "After $3" ] || printf '%s\n' "[$1] with [$2]: $verdict, and not After $3" >> wrong
+}
+
+# Likewise checks them as a case of SIGABRT, and expects that line, less the case's path.
+expect_check() {
+  write_steps '{"kind":"signal","number":6}' "$1" "$2"
+  line=$("$PROGRAM" check --repeats 2 "$case_file" 2>&1 | sed -n "1s| $case_file||p")
+  [ "$line" = "$3" ] || printf '%s\n' "[$1] with [$2]: $line, and not $3" >> wrong
 }
 
 expect_none_wrong() {
