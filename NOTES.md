@@ -29,7 +29,8 @@
 13. Without `--linger` and `--quit-code`, their rules change no verdict and slow no hunt, except
     that the default linger counts from a late read that shows.
 14. A program that reads its keys and sleeps isn't frozen, even if it doesn't answer.
-15. A case is called fixed only if all of its runs were made, and none failed or quit early.
+15. A case is called fixed only if all of its runs were made, and none failed or quit early. If it
+    has keys, every run also has to have read the last one.
 16. Checking never changes, adds or removes a saved case.
 17. A saved case is run with the variables that its hunt was given, and keeps no others.
 18. A case with no `env` loads, and its copies get the usual variables.
@@ -101,6 +102,8 @@
 - `check` takes a path as coming up twice even if its folder is spelled another way, and prints it as
   it first came up. In a folder, a link whose name ends in `.json` is checked as a case of its own,
   and links to folders aren't entered. A folder that can't be read is refused before anything runs.
+- A last key counts as read only if all of it was, so a program that reads part of a paste or of a
+  special key and then quits is `unsure`. So is one whose last key is a Ctrl-S that wasn't sent.
 - In a check, `--jobs` counts the copies of all cases together. A line is printed once the cases
   before it are done. After Ctrl-C, each case that was finished still gets its line.
 - `--move` works out `.` and `..` by their spelling, since a hunt saves `../app/run` that way. It

@@ -73,7 +73,8 @@ fn check_file<E: Shown>(
   plan: Plan,
   run: concurrent fn(Launch, Fixture, [Key]) -> Run fails E,
 ) -> Verdict? {
-  // A case is called fixed only if all of its runs were made, and none failed or quit early.
+  // A case is called fixed only if all of its runs were made, and each read its last key and
+  // neither failed nor quit early.
   claim if result is some(:fixed) {
     any cases.load(loaded) returned case {
       loaded == file and any run_repeatedly(tried, _) returned attempts {
@@ -113,7 +114,7 @@ fn run_repeatedly<E>(
   tasks.map_index(plan.trials.repeats, _ => {
     ran = run_in_turn(launch, files, case.keys, run)
     outcome = plan.overrides.as_saved(ran.outcome, case.failure)
-    Attempt { outcome, keys_taken: ran.keys_taken() }
+    Attempt { outcome, keys_taken: ran.keys_taken(), has_read_last_key: ran.has_read_last_key }
   })
 }
 

@@ -51,6 +51,7 @@ fn pretend(launch: Launch) -> Run {
   Run {
     outcome: if launch.program == "broken" { :failed(segfault) } else { :survived },
     keys_sent: 1,
+    has_read_last_key: launch.program != "deaf",
   }
 }
 
@@ -80,6 +81,11 @@ test "a case that can't be loaded or started doesn't stop the others" {
   Fs.files["cases/0.json"] = []
   expect checked(files, Plan { trials: Trials { repeats: 3, jobs: each(1, 8) } })
     is [:error(_), :error("cases/1.json: can't start it"), :fixed]
+}
+
+test "a program that doesn't read the last key isn't fixed" {
+  plan = Plan { trials: Trials { repeats: 2, jobs: 2 } }
+  expect checked(cases_for(["deaf", "mended"]), plan) == [:keys_unread, :fixed]
 }
 
 test "another program can take the place of each case's" {

@@ -12,6 +12,7 @@ import streams
 import system
 import unix
 import ./outcomes { Ending }
+import ./processes
 import ./variables { Variables }
 
 // Only the program gets `env`, since it might upset this tool.
@@ -21,8 +22,11 @@ Order is Json
 
 claim every order: Order { json.try_decode<Order>(json.encode(order)) == order }
 
+// `bytes_read` is the last of the counts that `processes.sample` would have given, if it's known.
+pub data End { ending: Ending, bytes_read: Size? = none }
+
 // What the leader says, one to a line.
-type News = running(pid: Int) | refused(reason: Text) | exited(code: Int) | killed(signal: Int)
+type News = running(pid: Int) | refused(reason: Text) | ended(End)
 
 News is Json
 
@@ -62,13 +66,12 @@ pub fn Job.terminal(self) -> net.ConnId? { Exec.stream(@leader, :input) }
 
 pub fn Job.has_ended(self) -> Bool { Exec.has_ended(@leader) }
 
-pub fn Job.wait_for_end(edit self) -> Ending {
+pub fn Job.wait_for_end(edit self) -> End {
   match (exec.wait_for_end(@leader), @next_news()) {
-    (_, some(:exited(code))) => :exited(code)
-    (_, some(:killed(signal))) => :killed(signal)
+    (_, some(:ended(end))) => end
 
     // A hangup goes to the leader, and takes the program with it.
-    (:killed(signal), _) => :killed(signal)
+    (:killed(signal), _) => End { ending: :killed(signal) }
     else => fail error.other("can't tell how the program ended")
   }
 }
@@ -102,21 +105,28 @@ fn lead(parent: net.Conn) {
   :ok(terminal) = Exec.standard_stream(:input) else fail error.other("it has no terminal")
   :done =
     Exec.set_foreground(terminal, child) else fail error.other("it can't hand on its terminal")
+  pid = Exec.pid(child)
+  Exec.defer_reaping(child, true)  // Its counts go when it's reaped.
   send_all(channel, receive_all(parent))
 
   // The socket closes as the program starts.
   refusal = receive_all(channel)
   if not refusal.is_empty() { return tell(parent, :refused(refusal.utf8_lossy())) }
-  tell(parent, :running(Exec.pid(child)))
+  tell(parent, :running(pid))
+  ending = wait_in_foreground(child, terminal)
+  tell(parent, :ended(End { ending, bytes_read: processes.bytes_read_by(pid) }))
+}
+
+fn wait_in_foreground(child: exec.Child, terminal: net.Conn) -> Ending {
   loop {
     match Exec.wait(child) {
-      :exited(code) => return tell(parent, :exited(code))
-      :killed(signal) => return tell(parent, :killed(signal))
+      :exited(code) => return :exited(code)
+      :killed(signal) => return :killed(signal)
 
       // SIGTTIN and SIGTTOU stop a program that has lost its terminal, which `fg` would give back.
       :stopped(21 | 22) => _ = Exec.set_foreground(terminal, child)
       :stopped(_) => {}
-      else => return
+      else => fail error.other("it can't wait for the program")
     }
   }
 }

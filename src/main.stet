@@ -246,7 +246,9 @@ fn exit_code_for(results: [Verdict]) -> u8 {
 
   if results.any(verdict => verdict is :still_fails(_) | :changed(_, _) | :flaky(_, _)) {
     failure_code
-  } else if results.any(verdict => verdict is :error(_) | :quit_early | :never_repeated) {
+  } else if results.any(
+    verdict => verdict is :error(_) | :quit_early | :keys_unread | :never_repeated
+  ) {
     trouble_code
   } else {
     0

@@ -70,7 +70,7 @@ test "a check refuses a missing path or a bad option before anything runs" with 
 
 test "a check's exit code goes by its worst line" {
   failing: Verdict = each(:still_fails(:stuck), :changed(:stuck, :spinning), :flaky(1, 3))
-  doubtful: Verdict = each(:error("it isn't a case"), :quit_early, :never_repeated)
+  doubtful: Verdict = each(:error("it isn't a case"), :quit_early, :keys_unread, :never_repeated)
   expect exit_code_for([:fixed, doubtful, failing]) == 1
   expect exit_code_for([:fixed, doubtful]) == 2
   expect exit_code_for([:fixed]) == 0 and exit_code_for([]) == 0

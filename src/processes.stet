@@ -52,8 +52,8 @@ fn Activity.add_process(edit self, pid: Int, program: Int, edit children: List<I
   for thread in io.list_names("/proc/{pid}/task") {
     folder: Path = "/proc/{pid}/task/{thread}"
     status = io.read("{folder}/status")
-    add_count(edit @switches, status, "voluntary_ctxt_switches")
-    add_count(edit @switches, status, "nonvoluntary_ctxt_switches")
+    add_count(edit @switches, count_in(status, "voluntary_ctxt_switches"))
+    add_count(edit @switches, count_in(status, "nonvoluntary_ctxt_switches"))
     match field(status, "State").first() {
       'Z' | 'X' => continue
       'T' => if process_group(pid) == process_group(program) { @is_suspended = true }
@@ -71,9 +71,15 @@ fn Activity.add_process(edit self, pid: Int, program: Int, edit children: List<I
   }
 
   // A set-id program hides its counts. Its keys then only seem to be read more slowly.
-  counts = io.read("/proc/{pid}/io") catch io.Error { reason: :denied, .. } { return is_alive }
-  add_count(edit @bytes_read, counts, "rchar")
+  if bytes_read_by(pid) is some(count) { add_count(edit @bytes_read, count) }
   is_alive
+}
+
+// Returns how much a process and the children that it has reaped have read, or none if that's
+// hidden. Once it has exited, only root can see it.
+pub fn bytes_read_by(pid: Int) -> Size? {
+  counts = io.read("/proc/{pid}/io") catch io.Error { reason: :denied, .. } { return none }
+  count_in(counts, "rchar")
 }
 
 // Returns whether a thread that sleeps in this kernel function may be reading a terminal.
@@ -96,9 +102,13 @@ fn has_stop(status: [u8], name: Str) -> Bool {
   ((signals >> (unix.SignalKind.tstp.number - 1)) & 1) == 1
 }
 
-fn add_count(edit total: Size, file: [u8], name: Str) {
+fn count_in(file: [u8], name: Str) -> Size {
   count = field(file, name).parse_digits(10) else fail error.other("{name} in /proc isn't a count")
-  total = Size.of(i128(total) + i128(count)) else fail error.other("{name} in /proc is too large")
+  Size.of(count) else fail error.other("{name} in /proc is too large")
+}
+
+fn add_count(edit total: Size, count: Size) {
+  total = Size.of(total + count) else fail error.other("the counts in /proc are too large")
 }
 
 // Returns the number of the pseudo-terminal that controls a process, as in /dev/pts/7. Returns none

@@ -62,6 +62,13 @@ pub fn Receipt.note_count(edit self, bytes_read: Size) {
   @bytes_read = bytes_read
 }
 
+// With none, the earlier counts show nothing, since it may have read on as it ended.
+pub fn Receipt.note_last_count(edit self, bytes_read: Size?) {
+  claim @fate == old @fate
+
+  if bytes_read is some(count) { @note_count(count) } else { @has_paid = false }
+}
+
 // Some of the key may yet be in the terminal, even if this returns true.
 pub fn Receipt.seems_read(self) -> Bool {
   claim if result { @fate is :seen | :assumed }

@@ -63,6 +63,15 @@ test "a read is taken on trust if the count doesn't rise" {
   expect receipt.seems_read()
 }
 
+test "a count that's too low is only held against a program if it's the last" {
+  last = each(some(1001), none)
+  var receipt = after_sending(3)
+  receipt.note_read()
+  receipt.note_count(1001)
+  receipt.note_last_count(last)
+  expect receipt.seems_read() == (last is none)
+}
+
 test "of a long line, only what the terminal keeps has to be read" {
   is_line_mode = each(true, false)
   var receipt = after_sending(5000, is_line_mode)

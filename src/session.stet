@@ -32,11 +32,13 @@ const start_factor = 5
 // - `keys_sent`: fewer than were given, if the run ended early. If it ended with a crash report,
 //   those that were sent after the report are left out.
 // - `keys_ignored`: how many of the last of those only passed the time until a late report.
+// - `has_read_last_key`: of the whole sequence, so it's false if that's empty or wasn't all sent.
 // - `sightings`: each shape that was on the screen, and after how many keys it first was.
 pub data Run {
   outcome: Outcome,
   keys_sent: Size = 0,
   keys_ignored: Size = 0,
+  has_read_last_key: Bool = false,
   sightings: Map<Shape, Size> = Map(),
   last_screen: Text = "",
 }
@@ -116,6 +118,9 @@ pub fn run(launch: Launch, files: Fixture, sequence: [Key]) -> Run {
     any pacing.freeze returned some(judged) { judged == failure }
   }
 
+  // The last key is said to have been read only if the terminal found that it was.
+  claim if succeeds and result.has_read_last_key { last Terminal.has_read_last_key returned true }
+
   claim never uses outcomes.judge except [Session.verdict]
   claim before Terminal.start(started, _, _) { started.env == launch.env }
 
@@ -141,7 +146,15 @@ pub fn run(launch: Launch, files: Fixture, sequence: [Key]) -> Run {
     // It mustn't write to a folder that's being removed.
     session.terminal.job.kill()
     last_screen = session.terminal.screen.frame(0).text()
-    var ran = Run { outcome, keys_sent, sightings: take session.sightings, last_screen }
+    has_read_last_key = keys_sent == sequence.size and session.terminal.has_read_last_key()
+    var ran = Run {
+      outcome,
+      keys_sent,
+      has_read_last_key,
+      sightings: take session.sightings,
+      last_screen,
+    }
+
     if session.final_report is some(report) { ran.end_at(report) }
     ran
   }) catch e {
@@ -262,7 +275,10 @@ fn Session.press(edit self, key: Key, position: Size) -> Outcome? {
   modes = @terminal.modes()
 
   // The terminal would hold back all output, which looks like a freeze but isn't the program's.
-  if key is :ctrl('s') and modes.has(:ixon) { return none }
+  if key is :ctrl('s') and modes.has(:ixon) {
+    @terminal.receipt.note_lost()
+    return none
+  }
 
   to_read = bytes_passed_on(bytes, modes)
   var pause = @launch.pause()
@@ -411,6 +427,7 @@ fn Session.sample(edit self) -> (processes.Activity, Bool) {
   activity = processes.sample(@terminal.job.pid)
   @bytes_read = activity.bytes_read
   @terminal.check_reading()
+  @terminal.receipt.note_count(activity.bytes_read)
   if activity.is_suspended and not activity.has_stop_due { @terminal.job.resume() }
   if activity.is_busy or activity.is_suspended { return (activity, false) }
 

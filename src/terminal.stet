@@ -12,6 +12,7 @@ import ./job { Job, Order }
 import ./launch { Launch }
 import ./outcomes { Ending }
 import ./processes
+import ./receipts { Receipt }
 import ./transcript { Transcript }
 import ./variables
 
@@ -27,6 +28,7 @@ const unread_mark = FileTime.from_seconds(0)
 // - `unsent`: input that the terminal has had no room for yet.
 // - `late_replies`: the answers to its queries that were sent after the last key.
 // - `has_backlog`: keys may be waiting even after a read, as those of a paste may.
+// - `has_open_line`: the last key was sent in line mode, and didn't end its line.
 // - `shows_reads`: whether its access time can be relied on.
 // - `bytes_printed`, `reply_bytes`: totals of its output, and of the answers to its queries.
 // - `reads_seen`: how many looks have found that it had read more of its keys.
@@ -39,8 +41,10 @@ pub type Terminal {
   unsent: List<u8> = [],
   late_replies: List<u8> = [],
   has_backlog: Bool = false,
+  has_open_line: Bool = false,
   pub readonly screen: tui.Pane,
   pub transcript: Transcript,
+  pub receipt: Receipt = Receipt.new(),
   pub readonly bytes_printed: Int = 0,
   pub readonly reply_bytes: Int = 0,
   pub readonly reads_seen: Int = 0,
@@ -121,12 +125,42 @@ pub fn Terminal.shows_read_of(self, bytes: [u8]) -> Bool {
 // Sends the bytes of the key at this position. They go in one write, unless they're more than the
 // terminal holds.
 pub fn Terminal.send(edit self, bytes: [u8], position: Size, is_paste: Bool) {
+  @start_receipt(bytes)
   if is_paste or @transcript.has_unread_key() { @has_backlog = true }
   if not @transcript.has_unread_key() { @mark_unread() }
   @transcript.note_sent(position, Clock.monotonic())
   @late_replies.clear()
   @unsent.extend(bytes)
   @write_unsent()
+}
+
+fn Terminal.start_receipt(edit self, bytes: [u8]) {
+  modes = @modes()
+  is_line_mode = modes.has(:icanon)
+  if not @shows_read_of(bytes) {
+    @receipt.note_assumed()
+  } else if acts_on(bytes, modes) {
+    @receipt.note_lost()
+  } else {
+    may_be_behind = @has_backlog or @transcript.has_unread_key()
+    is_behind = (is_line_mode and @has_open_line) or (may_be_behind and @has_input())
+    @receipt.note_sent(bytes.size, is_behind, is_line_mode)
+  }
+
+  @has_open_line = is_line_mode and bytes.last() is not some('\r' | '\n')
+}
+
+// Returns whether the terminal takes this key for itself, to edit a line or to let output go on.
+fn acts_on(bytes: [u8], modes: exec.TerminalModes) -> Bool {
+  [byte] = bytes else return false
+  edits: List<exec.ControlCharacter> = if modes.has(:iexten) {
+    [:erase, :kill, :werase, :lnext, :rprnt]
+  } else {
+    [:erase, :kill]
+  }
+
+  (modes.has(:icanon) and edits.any(which => modes.character(which) == byte))
+    or (modes.has(:ixon) and modes.character(:start) == byte)
 }
 
 fn Terminal.mark_unread(self) {
@@ -140,6 +174,7 @@ pub fn Terminal.check_reading(edit self) {
   details = file_details.metadata(device, false) else fail error.other("a terminal has vanished")
   if details.accessed != unread_mark {
     @transcript.note_read()
+    @receipt.note_read()
     @reads_seen += 1
     @read_at = Clock.monotonic()
     if @has_backlog { @mark_unread() }
@@ -157,14 +192,23 @@ fn Terminal.write_unsent(edit self) {
 
 fn Terminal.show(edit self, output: [u8]) {
   replies = @screen.push(output)
+  @transcript.note_output(output, Clock.monotonic())
+  if not replies.is_empty() { @check_not_lost() }
   @unsent.extend(replies)
   @late_replies.extend(replies)
   @reply_bytes += replies.size
   @bytes_printed += output.size
-  @transcript.note_output(output, Clock.monotonic())
 
   // Reading the answer to a query would look like reading on.
   if not replies.is_empty() { @has_backlog = false }
+}
+
+// If the key has been thrown away, a read of the answer to a query would pass for a read of the
+// key.
+fn Terminal.check_not_lost(edit self) {
+  if @receipt.fate is not :waiting or @modes().has(:icanon) or @has_input() { return }
+  @check_reading()
+  if @receipt.fate is :waiting { @receipt.note_lost() }
 }
 
 // Shows the output that has arrived, and sends the input that's waiting. It doesn't wait.
@@ -202,9 +246,29 @@ pub fn Terminal.count_unread(edit self) -> Size {
 // its input is only taken out if keys have to be told from the answers to its queries.
 pub fn Terminal.has_unread(edit self) -> Bool {
   if @modes().has(:icanon) or not @late_replies.is_empty() { return @count_unread() > 0 }
-  side = open_input(@device else return false)
   @check_reading()
+  @has_input()
+}
+
+// Returns whether the program has anything to read, which an unended line isn't.
+fn Terminal.has_input(self) -> Bool {
+  side = open_input(@device else return false)
   not @unsent.is_empty() or Net.peek(side) is :has_input
+}
+
+// Returns whether the program read the key that was sent last. Call it once the program is gone.
+pub fn Terminal.has_read_last_key(edit self) -> Bool {
+  if @receipt.fate is :assumed { return true }
+  if not @receipt.seems_read() { return false }
+
+  // Out of line mode, an unended line shows too.
+  var modes = @modes()
+  modes.set([:icanon], false)
+  if Exec.set_modes(@master, modes) is :failed(reason) {
+    fail error.other("can't set a terminal's modes: {reason}")
+  }
+
+  @count_unread() == 0
 }
 
 fn open_input(device: Path) -> net.Conn {
@@ -249,5 +313,7 @@ pub fn Terminal.ending(edit self) -> Ending? {
   if not @job.has_ended() { return none }
   @exchange()
   @check_reading()
-  @job.wait_for_end()
+  end = @job.wait_for_end()
+  @receipt.note_last_count(end.bytes_read)
+  end.ending
 }

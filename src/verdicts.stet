@@ -3,7 +3,7 @@ import ./cases { Case }
 import ./outcomes { Failure, Outcome }
 
 // How one run ended, and after how many keys, as `replay` counts them.
-pub data Attempt { outcome: Outcome, keys_taken: Int }
+pub data Attempt { outcome: Outcome, keys_taken: Int, has_read_last_key: Bool }
 
 pub type Verdict =
   | error(reason: Text)
@@ -11,15 +11,17 @@ pub type Verdict =
   | changed(was: Failure, now: Failure)
   | flaky(failed: Size, runs: Size)
   | quit_early
+  | keys_unread
   | never_repeated
   | fixed
 
-// Whether the run went on to the case's last key, and the program came through it.
+// Whether the program read the case's last key, and came through it.
 pub spec fn is_pass(attempt: Attempt, case: Case) -> Bool {
-  attempt.outcome is :survived
-    or (attempt.outcome is :quit
-      and attempt.keys_taken >= case.keys.size
-      and attempt.keys_taken >= 1)
+  (attempt.has_read_last_key or case.keys.is_empty())
+    and (attempt.outcome is :survived
+      or (attempt.outcome is :quit
+        and attempt.keys_taken >= case.keys.size
+        and attempt.keys_taken >= 1))
 }
 
 spec fn all_fail_with(attempts: [Attempt], failure: Failure) -> Bool {
@@ -66,6 +68,10 @@ pub fn judge(case: Case, attempts: [Attempt]) -> Verdict? {
     return :quit_early
   }
 
+  if not case.keys.is_empty() and attempts.any(attempt => not attempt.has_read_last_key) {
+    return :keys_unread
+  }
+
   if case.status is :unrepeatable { :never_repeated } else { :fixed }
 }
 
@@ -85,7 +91,7 @@ fn Verdict.heading(self) -> Heading {
     :still_fails(_) => :still_fails
     :changed(_, _) => :changed
     :flaky(_, _) => :flaky
-    :quit_early | :never_repeated => :unsure
+    :quit_early | :keys_unread | :never_repeated => :unsure
     :fixed => :fixed
   }
 }
@@ -98,6 +104,7 @@ pub fn Verdict.line(self, path: Str) -> Text {
     :changed(was, now) => "{start}: was {was.describe()}, now {now.describe()}"
     :flaky(failed, runs) => "{start}: {failed} of {runs} runs failed"
     :quit_early => "{start}: quit early"
+    :keys_unread => "{start}: keys unread"
     :never_repeated => "{start}: never repeated"
   }
 }

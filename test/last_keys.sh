@@ -12,6 +12,14 @@ either_way() {
   expect_check "$1 sleep quit" "$2" "$3"
 }
 
+# The program reads something, and throws the rest away. How much it read has to be seen, and once it
+# has quit, only root can see that.
+reads_too_little() {
+  expect_check "$1 flush 20000" "$2" "$unread"
+  [ "$(id -u)" = 0 ] || return 0
+  for ending in quit 'sleep quit'; do expect_check "$1 flush $ending" "$2" "$unread"; done
+}
+
 # This is sent all of its keys in line mode, before it's ready for any.
 loading='line-mode 1500'
 
@@ -35,9 +43,8 @@ throws_away() {
   done
 
   for keys in up +pasted 'a b'; do
-    either_way "$loading load key-mode key flush" "$keys" "$unread" &
+    reads_too_little "$loading load key-mode key" "$keys" &
     expect_check "$loading key-mode key load quit" "$keys" "$unread" &
-    expect_check "$loading key-mode key flush quit" "$keys" "$unread" &
   done
 
   either_way 'poll flush' x "$unread" &
@@ -56,10 +63,8 @@ never_gets() {
   done
 
   # Reading a file looks like reading Enter, so x is sent behind it.
-  for after in '' flush; do
-    either_way "line-mode poll file 1500 tty-key $after" 'enter x' "$unread" &
-  done
-
+  either_way 'line-mode poll file 1500 tty-key' 'enter x' "$unread" &
+  reads_too_little 'line-mode poll file 1500 tty-key' 'enter x' &
   wait
 }
 
