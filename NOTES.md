@@ -53,7 +53,8 @@
   in the middle of a paste or before Linux 6.5, it doesn't. Any longer linger has no such gap.
 - A run with no keys lingers too, so a program that quits by itself in that time can't be hunted.
 - A line that hasn't been ended can't be read, so the linger doesn't wait for that. It begins again
-  if the program leaves line mode in time, and reads the line.
+  if the program leaves line mode in time, and reads the line. In a replay or a check, it comes after
+  any wait for the program to start.
 - A spin that begins over 40 ms after the last key is a freeze only if it outlasts the linger by a
   patience.
 - The terminal answers queries, such as where the cursor is. Leaving an answer unread isn't a freeze.

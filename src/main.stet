@@ -155,7 +155,7 @@ fn plan_for(program: Str, arguments: [Text], options: HuntOptions) -> Plan {
 fn run_hunt(plan: Plan) -> u8 {
   // The launch that's run is the one that's saved.
   claim before hunt.hunt(hunted, _) { hunted.launch == plan.launch }
-  claim before session.run(launch, _, _) { launch == plan.launch }
+  claim before session.run(launch, _, _, _) { launch == plan.launch }
 
   processes.check_available()
   files = Fixture.load(plan.launch.files)
@@ -163,7 +163,7 @@ fn run_hunt(plan: Plan) -> u8 {
   // It's better to learn now than after the first crash that nothing can be saved.
   io.make_folders(plan.folder)
   print("Seed {plan.seed}")
-  report = hunt.hunt(plan, sequence => session.run(plan.launch, files, sequence))
+  report = hunt.hunt(plan, sequence => session.run(plan.launch, files, sequence, :quick))
   print("")
   runs = report.runs.with_noun("run", "runs")
   print(
@@ -196,7 +196,7 @@ fn overrides_for(program: cli.Setting?, move: (Text, cli.Setting)?) -> Overrides
 
 fn replay(file: cli.File, options: ReplayOptions) -> u8 {
   // Unless they're moved, a case is run with the variables that it was saved with.
-  claim before session.run(launch, _, _) {
+  claim before session.run(launch, _, _, _) {
     any cases.load(_) returned case { options.move is not none or launch.env == case.launch.env }
   }
 
@@ -206,7 +206,7 @@ fn replay(file: cli.File, options: ReplayOptions) -> u8 {
   variables.check(launch.given_variables())
   processes.check_available()
   print("Keys: {keys.describe(case.keys)}")
-  ran = session.run(launch, Fixture.load(launch.files), case.keys)
+  ran = session.run(launch, Fixture.load(launch.files), case.keys, :thorough)
   print_screen(ran.last_screen)
   print("After {ran.describe_count()}: {ran.outcome.describe()}")
   if overrides.as_saved(ran.outcome, case.failure) != :failed(case.failure) {
@@ -233,8 +233,11 @@ fn run_check(paths: [cli.File], options: CheckOptions) -> u8 {
 
   found = cases.find(given)
   processes.check_available()
-  results =
-    check.check(found, plan, (launch, files, sequence) => session.run(launch, files, sequence))
+  results = check.check(
+    found,
+    plan,
+    (launch, files, sequence) => session.run(launch, files, sequence, :thorough),
+  )
   if tasks.is_canceled() { return trouble_code }
   print(verdicts.summarize(results))
   exit_code_for(results)

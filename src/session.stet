@@ -48,6 +48,12 @@ pub fn Run.keys_taken(self) -> Int { @keys_sent - @keys_ignored }
 
 pub fn Run.describe_count(self) -> Text { @keys_taken().with_noun("key", "keys") }
 
+// A run may end with its keys in an unended line, which a program that's still starting hasn't got
+// to.
+// - `quick`: it ends then, as a hunt's many runs have to.
+// - `thorough`: it first gives the program the rest of its time to start.
+pub type Pace = quick | thorough
+
 // - `starting_until`: when its patience begins at the latest. It's none once it has started.
 // - `alive_at`: when the program was last known to be running.
 // - `final_report`: the crash report that it ended with.
@@ -94,7 +100,7 @@ spec fn Session.has_outlasted(self, linger: Duration) -> Bool {
   @alive_at >= @terminal.read_at + linger
 }
 
-pub fn run(launch: Launch, files: Fixture, sequence: [Key]) -> Run {
+pub fn run(launch: Launch, files: Fixture, sequence: [Key], pace: Pace) -> Run {
   // A quit or a crash is always `judge`'s verdict, and anything else has waited for a slow exit.
   claim if succeeds and result.outcome is :quit | :failed(:signal(_) | :exit(_)) {
     any outcomes.judge returned judged { judged == result.outcome }
@@ -106,7 +112,7 @@ pub fn run(launch: Launch, files: Fixture, sequence: [Key]) -> Run {
 
   // Only a program that has outlasted its linger is said to be still running.
   claim if succeeds and result.outcome is :survived {
-    any Session.play(session, _) returned _ { session.has_outlasted(launch.linger()) }
+    any Session.play(session, _, _) returned _ { session.has_outlasted(launch.linger()) }
   }
 
   // Once the program has ended, nothing takes the place of that verdict, unless the hunt is
@@ -140,7 +146,7 @@ pub fn run(launch: Launch, files: Fixture, sequence: [Key]) -> Run {
       alive_at: now,
     }
 
-    (seeming, keys_sent) = session.play(sequence)
+    (seeming, keys_sent) = session.play(sequence, pace)
     outcome = session.confirm(seeming)
 
     // It mustn't write to a folder that's being removed.
@@ -171,7 +177,7 @@ fn Run.end_at(edit self, report: Report) {
 }
 
 // Returns how the run ended, and after how many keys.
-fn Session.play(edit self, sequence: [Key]) -> (Outcome, Size) {
+fn Session.play(edit self, sequence: [Key], pace: Pace) -> (Outcome, Size) {
   claim if succeeds {
     if result.0 is :survived {
       keeps_verdict(result.0) and @has_outlasted((old self).launch.linger())
@@ -188,8 +194,31 @@ fn Session.play(edit self, sequence: [Key]) -> (Outcome, Size) {
     if @terminal.bytes_printed > printed { @note_layout(index + 1) }
   }
 
-  end = @settle(after_last_key) else @check_all_read() else @linger()
+  waits_for_start = pace is :thorough and not sequence.is_empty()
+  end = @settle(after_last_key)
+    else @check_all_read()
+    else (if waits_for_start { @wait_for_start() } else { none })
+    else @linger()
   (end else :survived, sequence.size)
+}
+
+// While the last key is unread, waits for the program to start, and then for it to read its keys.
+fn Session.wait_for_start(edit self) -> Outcome? {
+  claim if succeeds { follows_rules(result) }
+
+  limit = @starting_until else return none
+  if @terminal.receipt.seems_read() { return none }
+  while @starting_until is not none {
+    if @alive_at > limit + @launch.patience() { return none }
+    if @wait_until(@alive_at) is some(end) { return end }
+    @note_start(is_line_mode: @terminal.modes().has(:icanon))
+  }
+
+  @settle(after_last_key) else @check_all_read()
+}
+
+fn Session.note_start(edit self, is_line_mode: Bool) {
+  if not is_line_mode or @terminal.reads_seen > 0 { @starting_until = none }
 }
 
 // Watches for what's left of the linger, once the terminal has no keys for the program to read.
@@ -286,7 +315,7 @@ fn Session.press(edit self, key: Key, position: Size) -> Outcome? {
   if key is :special(:escape) { pause = max(pause, escape_pause) }
   awaited: Awaited = if modes.has(:icanon) and to_read == 0 { :nothing } else { :key }
   @terminal.send(bytes, position, is_paste: key is :paste(_))
-  if not is_tracked { @terminal.transcript.note_read() }
+  if not is_tracked { @terminal.assume_read() }
   @settle(Wait { awaited, sent: bytes.size, to_read, pause })
 }
 
@@ -380,7 +409,7 @@ fn Session.watch(edit self, wait: Wait) -> Watched {
     replies = @terminal.reply_bytes
 
     // Keys may be sent before it has started, since a banner looks like a prompt.
-    if not is_line_mode or @terminal.reads_seen > 0 { @starting_until = none }
+    @note_start(is_line_mode)
     if @starting_until is some(limit) { patience_from = max(patience_from, min(now, limit)) }
     look = Look {
       waited: now - started,

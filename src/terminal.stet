@@ -137,9 +137,7 @@ pub fn Terminal.send(edit self, bytes: [u8], position: Size, is_paste: Bool) {
 fn Terminal.start_receipt(edit self, bytes: [u8]) {
   modes = @modes()
   is_line_mode = modes.has(:icanon)
-  if not @shows_read_of(bytes) {
-    @receipt.note_assumed()
-  } else if acts_on(bytes, modes) {
+  if acts_on(bytes, modes) {
     @receipt.note_lost()
   } else {
     may_be_behind = @has_backlog or @transcript.has_unread_key()
@@ -167,7 +165,13 @@ fn Terminal.mark_unread(self) {
   if @device is some(device) { file_details.set_times(device, unread_mark, unread_mark) }
 }
 
-// Tells the transcript whether the program has read its keys yet.
+// Takes the key that was just sent as read.
+pub fn Terminal.assume_read(edit self) {
+  @transcript.note_read()
+  @receipt.note_assumed()
+}
+
+// Tells the transcript and the receipt whether the program has read its keys yet.
 pub fn Terminal.check_reading(edit self) {
   if not (@transcript.has_unread_key() or @has_backlog) { return }
   device = @device else return
