@@ -70,7 +70,7 @@ pub fn Job.wait_for_end(edit self) -> End {
   match (exec.wait_for_end(@leader), @next_news()) {
     (_, some(:ended(end))) => end
 
-    // A hangup goes to the leader, and takes the program with it.
+    // Whatever kills the leader takes the program with it.
     (:killed(signal), _) => End { ending: :killed(signal) }
     else => fail error.other("can't tell how the program ended")
   }
@@ -91,7 +91,9 @@ pub fn play_role() -> Bool {
   if role != leader_role and role != program_role { return false }
   :ok(parent) = Exec.inherited(channel_number) else return false
   if role == leader_role {
-    lead(parent)
+    // A program may signal its parent, which mustn't end the run.
+    signals = unix.SignalKind.all.filter(signal => signal.can_be_received)
+    sockets.receive_signals(signals, _ => lead(parent))
   } else {
     send_all(parent, become_program(json.decode<Order>(receive_all(parent))))
   }

@@ -69,6 +69,12 @@ for signal in 11:SIGSEGV 9:SIGKILL 32:signal-32; do
   replay 1 "${signal#*:}"
 done
 
+# One that's sent to its parent doesn't end the run.
+for signal in USR1 TERM HUP INT ALRM; do
+  launch="\"program\":\"sh\",\"arguments\":[\"-c\",\"kill -$signal \$PPID; exec $PWD/subject\"]"
+  replay 1 SIGSEGV n v
+done
+
 # This one stays in line mode, where the terminal does the editing.
 launch='"program":"sh","arguments":["-c","while read w; do [ $w = no ] && kill -11 $$; done"]'
 replay 1 SIGSEGV a enter n x backspace o enter
