@@ -1,6 +1,10 @@
 # Notes
 
 ## Open questions about the spec
+- **Should a read that can't be measured count?** If a program reads some of what's waiting, throws
+  the rest away and then reads a file, that looks just like reading it all. It counts as read, against
+  rule 15, since otherwise no paste or special key could be `fixed` in a program that reads files.
+  README.md has the limit.
 - **Is an abort after a report of leaks a quit?** With `abort_on_error=1` in its options, a sanitizer
   ends a program that leaks with SIGABRT. That looks the same as a real abort after a child's report
   of leaks, so it's still a crash, as is an exit code that `--crash-code` names. Rule 19 is taken to
@@ -59,8 +63,9 @@
   patience.
 - The terminal answers queries, such as where the cursor is. Leaving an answer unread isn't a freeze.
 - Ctrl-S isn't sent while the terminal would take it as "stop output".
-- A copy runs as a shell's foreground job would, so its parent is another process of this tool. If it
-  stops, by itself or by Ctrl-Z, it's continued at once, as by `fg`. It gets no SIGCONT otherwise.
+- A copy runs as a shell's foreground job would, so its parent is another process of this tool, which
+  adds about 3 ms to each run. If it stops, by itself or by Ctrl-Z, it's continued at once, as by `fg`.
+  It gets no SIGCONT otherwise.
 - A copy's HOME and TMPDIR are its scratch folder, TERM is xterm-256color and ESCDELAY is 25. It gets
   the user's other variables, except XDG_*, TMUX*, LINES and COLUMNS, and writes no core file. A
   variable from `--env` or its case takes the place of any of those, even one that's held back.

@@ -2,7 +2,7 @@
 // leader of its terminal's session. If it were that leader, Linux wouldn't let SIGTSTP stop it.
 //
 // That takes two more runs of this tool. The leader starts the other in a new group, and gives it
-// the terminal. Only then does that one become the program, so it's never in the background.
+// the terminal. Only then does that one become the program, so it doesn't start in the background.
 import error
 import exec
 import json { Json }

@@ -48,10 +48,9 @@ pub fn Run.keys_taken(self) -> Int { @keys_sent - @keys_ignored }
 
 pub fn Run.describe_count(self) -> Text { @keys_taken().with_noun("key", "keys") }
 
-// A run may end with its keys in an unended line, which a program that's still starting hasn't got
-// to.
-// - `quick`: it ends then, as a hunt's many runs have to.
-// - `thorough`: it first gives the program the rest of its time to start.
+// What a run does if its last key is in an unended line, and the program is still starting.
+// - `quick`: it doesn't wait, as a hunt's many runs can't.
+// - `thorough`: it gives the program the rest of its time to start.
 pub type Pace = quick | thorough
 
 // - `starting_until`: when its patience begins at the latest. It's none once it has started.

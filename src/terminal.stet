@@ -207,8 +207,7 @@ fn Terminal.show(edit self, output: [u8]) {
   if not replies.is_empty() { @has_backlog = false }
 }
 
-// If the key has been thrown away, a read of the answer to a query would pass for a read of the
-// key.
+// If the key has been thrown away, reading the answer to a query would pass for reading it.
 fn Terminal.check_not_lost(edit self) {
   if @receipt.fate is not :waiting or @modes().has(:icanon) or @has_input() { return }
   @check_reading()
