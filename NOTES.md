@@ -2,9 +2,9 @@
 
 ## Open questions about the spec
 - **Should a read that can't be measured count?** If a program reads some of what's waiting, throws
-  the rest away and then reads a file, that looks just like reading it all. It counts as read, against
-  rule 15, since otherwise no paste or special key could be `fixed` in a program that reads files.
-  README.md has the limit.
+  the rest away, and reads a file just before or afterwards, that looks like reading it all. It counts
+  as read, against rule 15, since otherwise no paste or special key could be `fixed` in a program that
+  reads files. README.md has the limit.
 - **Is an abort after a report of leaks a quit?** With `abort_on_error=1` in its options, a sanitizer
   ends a program that leaks with SIGABRT. That looks the same as a real abort after a child's report
   of leaks, so it's still a crash, as is an exit code that `--crash-code` names. Rule 19 is taken to

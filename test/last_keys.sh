@@ -43,7 +43,7 @@ throws_away() {
   done
 
   for keys in up +pasted 'a b'; do
-    reads_too_little "$loading load key-mode key" "$keys" &
+    reads_too_little "$loading load 1000 key-mode key" "$keys" &
     expect_check "$loading key-mode key load quit" "$keys" "$unread" &
   done
 

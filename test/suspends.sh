@@ -55,8 +55,10 @@ for start in '' wrapped; do
   # The terminal's own signal stops it too, after any handler has run.
   check "$start key abort" '^z x' '2 keys: SIGABRT' &
   check "$start catch-suspend key abort" '^z ^z x' '3 keys: SIGABRT' &
-  check "$start abort-on-continue key key" '^z x' '1 key: SIGABRT' &
-  for _ in $(seq 20); do check "$start abort-on-suspend key key" '^z x' '1 key: SIGABRT' & done
+  (linger=5000 && check "$start abort-on-continue key" ^z '1 key: SIGABRT') &
+  for _ in $(seq 20); do
+    (linger=5000 && check "$start abort-on-suspend key" ^z '1 key: SIGABRT') &
+  done
 
   # So does using a terminal that it has lost, which it's then given back.
   for use in '' key-mode; do
