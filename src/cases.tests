@@ -1,13 +1,13 @@
 import system { FakeDisk }
+import ./helpers { typed }
 import ./outcomes { Crash }
 
 with Fs, Disk, FileInfo, FileControl = FakeDisk.new()
 
 const segfault = Failure.signal(Crash { number: 11 })
 
-fn case_of(failure: Failure, typed: Str, status: Status = :shrunk) -> Case {
-  typed_keys = keys.typing(typed) else panic("it's printable")
-  Case { failure, status, launch: Launch { program: "/bin/app" }, keys: typed_keys }
+fn case_of(failure: Failure, text: Str, status: Status = :shrunk) -> Case {
+  Case { failure, status, launch: Launch { program: "/bin/app" }, keys: typed(text) }
 }
 
 test "a case is loaded as it was saved, unless a code is in both of its lists" (case: Case) {
@@ -23,7 +23,7 @@ test "failures of one kind share a folder, and others don't" {
   assertion = Failure.signal(Crash { number: 6, site: "assertion at ../ui.c:1" })
   other_assertion = Failure.signal(Crash { number: 6, site: "assertion at ../ui.c:2" })
   for failure in [segfault, assertion, other_assertion, :stuck] {
-    for typed in ["a", "b"] { _ = save("out", case_of(failure, typed)) }
+    for text in ["a", "b"] { _ = save("out", case_of(failure, text)) }
   }
 
   groups = io.list_names("out")

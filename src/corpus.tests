@@ -1,6 +1,6 @@
-const recipe = Recipe { max_keys: 100 }
+import ./helpers { typed }
 
-fn typed(text: Str) -> List<Key> { keys.typing(text) else panic("it's printable") }
+const recipe = Recipe { max_keys: 100 }
 
 fn seen(shape: u64, after: Size) -> Map<Shape, Size> { Map.of_pairs([(Shape(shape), after)]) }
 

@@ -1,4 +1,4 @@
-fn typed(text: Str) -> List<Key> { keys.typing(text) else panic("it's printable") }
+import ./helpers { typed }
 
 fn shrunk_to(text: Str) -> Shrunk { Shrunk { keys: typed(text), status: :shrunk } }
 

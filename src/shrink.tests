@@ -1,10 +1,9 @@
 import extra/tui
+import ./helpers { typed }
 import ./outcomes { Crash }
 
 const trials = Trials { repeats: 3, jobs: 2 }
 const segfault = Failure.signal(Crash { number: 11 })
-
-fn typed(text: Str) -> List<Key> { keys.typing(text) else panic("it's printable") }
 
 fn crash_if(condition: Bool) -> Outcome {
   if condition { :failed(segfault) } else { :survived }

@@ -1,5 +1,5 @@
 import ./cases { Status }
-import ./keys
+import ./helpers { typed }
 import ./launch { Launch }
 import ./outcomes { Crash }
 
@@ -14,9 +14,8 @@ fn quit_after(keys_taken: Int) -> Attempt {
   Attempt { outcome: :quit, keys_taken, has_read_last_key: keys_taken == 2 }
 }
 
-fn line_for(attempts: [Attempt], status: Status = :shrunk, typed: Str = "ab") -> Text? {
-  typed_keys = keys.typing(typed) else panic("it's printable")
-  case = Case { failure: at_line_7, status, launch: Launch { program: "app" }, keys: typed_keys }
+fn line_for(attempts: [Attempt], status: Status = :shrunk, text: Str = "ab") -> Text? {
+  case = Case { failure: at_line_7, status, launch: Launch { program: "app" }, keys: typed(text) }
   judge(case, attempts).map(verdict => verdict.line("a.json"))
 }
 
@@ -32,7 +31,7 @@ test "a failure is reported however the case was saved" {
 test "a quit is early if it's before the last key, or before any key" {
   status = each(Status.all)
   expect line_for([running, quit_after(1)], status) == "unsure a.json: quit early"
-  expect line_for([quit_after(0), quit_after(0)], status, typed: "") == "unsure a.json: quit early"
+  expect line_for([quit_after(0), quit_after(0)], status, text: "") == "unsure a.json: quit early"
 }
 
 test "an unread last key ranks below a failure or an early quit, however the case was saved" {
@@ -51,7 +50,7 @@ test "a case that passes is fixed, unless it never repeated" {
   expect line_for(passes, :unrepeatable) == "unsure a.json: never repeated"
   expect line_for(
     [Attempt { outcome: :survived, keys_taken: 0, has_read_last_key: false }],
-    typed: "",
+    text: "",
   ) == "fixed a.json"
 }
 
