@@ -3,18 +3,8 @@
 set -eu
 . "$(dirname "$0")/common.sh"
 
-segfault='{"kind":"signal","number":11}'
-raised() { printf '{"kind":"exit","number":%s,"site":"ValueError at app.py:7"}' "$1"; }
-
-# Prints the launch of a shell that runs these commands, at once or after it has read a key.
-shell() { printf '"program":"sh","arguments":["-c","%s"]' "$1"; }
-after_key() { shell "stty -icanon -echo; echo ready; head -c 1 >/dev/null; $1"; }
-mended=$(shell 'stty -icanon -echo; echo ready; cat >/dev/null')
+mended=$(shell "$get_ready; cat >/dev/null")
 broken=$(after_key 'kill -11 $$')
-traceback() {
-  printf '%s' "printf 'Traceback (most recent call last):\\\\n" \
-    "  File \\\"app.py\\\", line $1, in main\\\\nValueError: bad\\\\n'"
-}
 
 expect_output 2 "$PROGRAM" check < /dev/null
 expect_error crashes
@@ -23,9 +13,9 @@ echo '0 cases' | expect_output 0 "$PROGRAM" check
 
 # Each case is run with its own settings.
 write_case crashes/a/1.json "$segfault" shrunk "$mended" x
-write_case crashes/a/2.json "$segfault" shrunk "$(after_key 'sleep 0.3; kill -11 $$'),\"linger_ms\":60000" x
-write_case crashes/B/deep/3.json "$(raised 1)" shrunk "$(after_key "$(traceback 8); exit 1")" x
-write_case crashes/c.json '{"kind":"stuck"}' shrunk "$(after_key 'exec sleep 60'),\"patience_ms\":500" x a
+write_case crashes/a/2.json "$segfault" shrunk "$(after_key 'sleep 0.3; kill -11 $$'; with linger_ms 60000)" x
+write_case crashes/B/deep/3.json "$(raised 1)" shrunk "$(after_key "$(traceback app.py 8); exit 1")" x
+write_case crashes/c.json "$stuck" shrunk "$(after_key 'exec sleep 60'; with patience_ms 500)" x a
 echo 'Not a case.' > crashes/notes.txt
 cp -R crashes before
 expect_output 1 "$PROGRAM" check <<'END'
@@ -38,7 +28,7 @@ END
 diff -r before crashes || fail 'a check changed the cases'
 
 write_case old/1.json "$segfault" unfinished "$mended" x y
-write_case old/2.json "$(raised 130)" shrunk "$(after_key "$(traceback 7); exit 130"),\"quit_codes\":[130]" q
+write_case old/2.json "$(raised 130)" shrunk "$(after_key "$(traceback); exit 130"; with quit_codes '[130]')" q
 write_case old/3.json "$segfault" shrunk "$mended"
 expect_output 0 "$PROGRAM" check --jobs 1 old/2.json old <<'END'
 fixed old/1.json
@@ -59,7 +49,7 @@ unsure g/4.json: quit early
 4 cases: 4 unsure
 END
 
-write_case h/2.json "$segfault" shrunk '"program":"no-such-program"' x
+write_case h/2.json "$segfault" shrunk "$(launch no-such-program)" x
 write_case h/3.json "$segfault" unrepeatable "$broken" x
 echo '{"name": "not a case"}' > h/1.json
 expect_output 1 "$PROGRAM" check h <<'END'
@@ -85,7 +75,7 @@ flaky once.json: 1 of 4 runs failed
 END
 
 # No case is passed over for being a link, or for lacking its files.
-write_case links/files.json "$segfault" shrunk "$mended,\"files\":\"/no/such\"" x
+write_case links/files.json "$segfault" shrunk "$mended$(with files '"/no/such"')" x
 ln -s ../h/3.json links/case.json
 ln -s nowhere links/dangling.json
 ln -s .. links/loop

@@ -3,7 +3,6 @@
 set -eu
 . "$(dirname "$0")/common.sh"
 . "$tests/steps.sh"
-place='(ValueError at app.py:7)'
 linger=1500
 
 # However it passes the time and however it ends, it's judged by that end.

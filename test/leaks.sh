@@ -5,8 +5,8 @@ set -eu
 
 # Prints the launch of a shell that reads a key, prints these reports and exits with 66.
 reporting() {
-  printf 'stty -icanon -echo; echo ready; head -c 1 >/dev/null; echo "%s"; exit 66\n' "$2" > "$1"
-  printf '"program":"sh","arguments":["%s"]' "$PWD/$1"
+  printf '%s\n' "$get_ready; $take_key; echo \"$2\"; exit 66" > "$1"
+  launch sh "$PWD/$1"
 }
 
 saved_as() { printf '{"kind":"exit","number":66,"site":"ThreadSanitizer: %s"}' "$1"; }

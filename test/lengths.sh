@@ -8,8 +8,7 @@ cat > app <<'END'
 stty -icanon -echo; mkdir -p "$1/seen/${#HOME}-${#PWD}"; count=$(ls "$1/seen" | wc -l)
 echo ready; head -c 1 >/dev/null; [ $count = 1 ] || kill -11 $$; cat >/dev/null
 END
-write_case case.json '{"kind":"signal","number":11}' shrunk \
-  '"program":"sh","arguments":["/old/app/app","/old/app"]' x
+write_case case.json "$segfault" shrunk "$(launch sh /old/app/app /old/app)" x
 expect_output 0 "$PROGRAM" check --repeats 60 --move /old/app=. case.json <<'END'
 fixed case.json
 1 case: 1 fixed

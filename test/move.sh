@@ -3,12 +3,11 @@
 set -eu
 . "$(dirname "$0")/common.sh"
 here=$(pwd -P)
-segfault='{"kind":"signal","number":11}'
-read_key='stty -icanon -echo; echo ready; head -c 1 >/dev/null'
+read_key="$get_ready; $take_key"
 mkdir app data
 
 echo "$read_key;" 'if mkdir "$1/once" 2>/dev/null; then kill -11 $$; fi; cat >/dev/null' > app/run.sh
-write_case case.json "$segfault" shrunk '"program":"sh","arguments":["/old/app/run.sh","/old/app"]' x
+write_case case.json "$segfault" shrunk "$(launch sh /old/app/run.sh /old/app)" x
 expect_output 1 "$PROGRAM" check --repeats 4 --move /old/app/=app case.json <<'END'
 flaky case.json: 1 of 4 runs failed
 1 case: 1 flaky
@@ -16,25 +15,26 @@ END
 
 # --program wins over the move, and isn't moved itself.
 echo "$read_key;" 'kill -11 $$' > app/run.sh
-write_case case.json "$segfault" shrunk '"program":"/old/app/bin/sh","arguments":["/old/app/run.sh"]' x
+write_case case.json "$segfault" shrunk "$(launch /old/app/bin/sh /old/app/run.sh)" x
 expect_output 1 "$PROGRAM" replay --move /old/app=app --program sh case.json <<'END'
 Keys: x
 | ready
 After 1 key: SIGSEGV
 END
-write_case case.json "$segfault" shrunk '"program":"/bin/app","arguments":["/bin/run.sh"]' x
+write_case case.json "$segfault" shrunk "$(launch /bin/app /bin/run.sh)" x
 expect_exit 1 "$PROGRAM" check --move /bin=app --program /bin/sh case.json
 expect_line 'fails case.json: SIGSEGV'
 
 # This fails only if it gets its files, and the arguments that mustn't be moved.
-{ echo "$read_key"; cat <<'END'; } > run.sh
-[ -f list.txt ] && [ "$1 $2" = "/old/apple --config=/old/app/x" ] || exit 0
-here=$(cd "$(dirname "$0")"; pwd -P)
-printf 'Traceback (most recent call last):\n  File "%s/run.sh", line 7, in main\nValueError: bad\n' "$here"; exit 1
+cat > run.sh <<END
+$read_key
+[ -f list.txt ] && [ "\$1 \$2" = "/old/apple --config=/old/app/x" ] || exit 0
+here=\$(cd "\$(dirname "\$0")"; pwd -P)
+$(traceback '$here/run.sh'); exit 1
 END
 echo one > data/list.txt
 write_case case.json '{"kind":"exit","number":1,"site":"ValueError at /old/app/run.sh:7"}' shrunk \
-  '"program":"sh","arguments":["/old/app/run.sh","/old/apple","--config=/old/app/x"],"files":"/old/app/data"' x
+  "$(launch sh /old/app/run.sh /old/apple --config=/old/app/x; with files '"/old/app/data"')" x
 cp case.json before.json
 
 # NEW is taken by its real path, and may have an = in it.

@@ -4,7 +4,6 @@
 set -eu
 . "$(dirname "$0")/common.sh"
 . "$tests/steps.sh"
-place='(ValueError at app.py:7)'
 
 # Whatever it does on its way out, and whatever is sent, it's judged as if it had ended at once.
 dies_after() {

@@ -8,8 +8,7 @@ set -eu
 check() {
   folder=$(mktemp -d "$PWD/run.XXXXXX")
   printf '%s\n' "$1; echo ready; read first; exec > $folder/received; $2" > "$folder/app"
-  printf '{"failure":{"kind":"stuck"},"status":"shrunk","launch":{%s},"keys":[%s]}' \
-    "\"program\":\"sh\",\"arguments\":[\"$folder/app\"]" "$(keys_json $3)" > "$folder/case.json"
+  write_case "$folder/case.json" "$stuck" shrunk "$(launch sh "$folder/app")" $3
   verdict=$("$PROGRAM" replay "$folder/case.json" 2>&1 | sed -n 's/^After [^:]*: //p')
   received=$(tr '\n' / < "$folder/received")
   [ "$verdict: $received" = "still running: $4" ] ||

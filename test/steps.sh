@@ -5,15 +5,14 @@ patience=2000 linger=
 # Writes a case with this failure, steps and keys, and names it in case_file.
 write_steps() {
   case_file=$(mktemp ./case.XXXXXX)
-  printf '{"failure":%s,"status":"shrunk","launch":{%s,%s,%s},"keys":[%s]}' "$1" \
-    "\"program\":\"$PWD/steps\"" "\"arguments\":[$(printf '"%s"\n' $2 | paste -sd, -)]" \
-    "\"patience_ms\":$patience${linger:+,\"linger_ms\":$linger}" "$(keys_json $3)" > "$case_file"
+  write_case "$case_file" "$1" shrunk \
+    "$(launch "$PWD/steps" $2; with patience_ms $patience)${linger:+$(with linger_ms $linger)}" $3
 }
 
 # Replays the keys in the second argument on a program that takes the steps in the first, and
 # expects the verdict in the third. Several of these run at once, and each notes a wrong answer.
 check() {
-  write_steps '{"kind":"stuck"}' "$1" "$2"
+  write_steps "$stuck" "$1" "$2"
   verdict=$("$PROGRAM" replay "$case_file" 2>&1 | grep -E '^(After |crashkeys: )') || true
   [ "$verdict" = "After $3" ] || printf '%s\n' "[$1] with [$2]: $verdict, and not After $3" >> wrong
 }

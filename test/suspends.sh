@@ -9,8 +9,7 @@ trap 'woke=1' CONT; stty -icanon -echo -isig; echo ready; head -c 1 >/dev/null
 kill -TSTP 0; until [ "$woke" ]; do sleep 0.05; done
 echo back; head -c 1 >/dev/null; kill -11 $$
 END
-write_case crash.json '{"kind":"signal","number":11}' shrunk \
-  "\"program\":\"sh\",\"arguments\":[\"$PWD/app\"]" ^z x
+write_case crash.json "$segfault" shrunk "$(launch sh "$PWD/app")" ^z x
 expect_output 1 "$PROGRAM" replay crash.json <<'END'
 Keys: Ctrl+z x
 | ready

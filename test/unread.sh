@@ -2,15 +2,12 @@
 # A case is only fixed if its last key was read, and a program has all of its time to start.
 set -eu
 . "$(dirname "$0")/common.sh"
-segfault='{"kind":"signal","number":11}'
-
-# Prints the launch of a shell that runs these commands, with this patience.
-shell() { printf '"program":"sh","arguments":["-c","%s"],"patience_ms":%s' "$1" "${2:-2000}"; }
 loading='echo Loading; sleep 1.5'
 
 write_case slow/1.json "$segfault" shrunk \
-  "$(shell "$loading; stty -icanon -echo; head -c 1 >/dev/null; kill -11 \$\$" 1000)" x
-write_case slow/2.json "$segfault" shrunk "$(shell "$loading; stty -icanon -echo; cat >/dev/null" 1000)" x
+  "$(shell "$loading; stty -icanon -echo; $take_key; kill -11 \$\$"; with patience_ms 1000)" x
+write_case slow/2.json "$segfault" shrunk \
+  "$(shell "$loading; stty -icanon -echo; cat >/dev/null"; with patience_ms 1000)" x
 expect_output 1 "$PROGRAM" check --jobs 6 slow <<'END'
 fails slow/1.json: SIGSEGV
 fixed slow/2.json
@@ -23,10 +20,12 @@ Keys: x
 After 1 key: SIGSEGV
 END
 
-write_case unread/1.json "$segfault" shrunk "$(shell 'exec sleep 60' 400)" a b
-write_case unread/2.json "$segfault" shrunk "$(shell "$loading; exit 2" 1000)" x
-write_case unread/3.json "$segfault" unrepeatable "$(shell "echo 'Press Enter'; cat >/dev/null" 400)" x
-write_case unread/4.json "$segfault" shrunk "$(shell 'echo Name; read name; cat >/dev/null' 400)" x enter y
+write_case unread/1.json "$segfault" shrunk "$(shell 'exec sleep 60'; with patience_ms 400)" a b
+write_case unread/2.json "$segfault" shrunk "$(shell "$loading; exit 2"; with patience_ms 1000)" x
+write_case unread/3.json "$segfault" unrepeatable \
+  "$(shell "echo 'Press Enter'; cat >/dev/null"; with patience_ms 400)" x
+write_case unread/4.json "$segfault" shrunk \
+  "$(shell 'echo Name; read name; cat >/dev/null'; with patience_ms 400)" x enter y
 expect_output 2 "$PROGRAM" check --repeats 2 --jobs 8 unread <<'END'
 unsure unread/1.json: keys unread
 unsure unread/2.json: keys unread
@@ -37,9 +36,9 @@ END
 
 # None of these waits for its time to start.
 started=$(date +%s)
-write_case read/1.json "$segfault" shrunk "$(shell 'echo Name; cat >/dev/null' 60000)" x enter
-write_case read/2.json "$segfault" shrunk "$(shell 'echo Name; exec cat >/dev/null' 60000)" ^c
-write_case read/3.json "$segfault" shrunk "$(shell 'echo Name; cat >/dev/null' 60000)"
+write_case read/1.json "$segfault" shrunk "$(shell 'echo Name; cat >/dev/null'; with patience_ms 60000)" x enter
+write_case read/2.json "$segfault" shrunk "$(shell 'echo Name; exec cat >/dev/null'; with patience_ms 60000)" ^c
+write_case read/3.json "$segfault" shrunk "$(shell 'echo Name; cat >/dev/null'; with patience_ms 60000)"
 expect_output 0 "$PROGRAM" check read <<'END'
 fixed read/1.json
 fixed read/2.json

@@ -2,13 +2,11 @@
 # The variables that a hunt or a case gives to its copies.
 set -eu
 . "$(dirname "$0")/common.sh"
-segfault='{"kind":"signal","number":11}'
 export APP_MODE=mine app_empty=mine LINES=5 XDG_CONFIG_HOME=/mine
 
 # Writes a case for the script in the file app: its file, its env if it has one, and its program.
 case_with() {
-  write_case "$1" "$segfault" shrunk \
-    "\"program\":\"${3:-sh}\",\"arguments\":[\"$PWD/app\"]${2:+,\"env\":$2}" x
+  write_case "$1" "$segfault" shrunk "$(launch "${3:-sh}" "$PWD/app")${2:+$(with env "$2")}" x
 }
 
 # Replays case.json with these options, on a script that prints the first argument. Expects the second.
