@@ -18,6 +18,9 @@ traceback() {
 }
 place='(ValueError at app.py:7)'
 
+# Prints the usual traceback as a replay shows it.
+traceback_on_screen() { sh -c "$(traceback)" | sed 's/^/| /'; }
+
 # ---- Cases
 
 segfault='{"kind":"signal","number":11}'
@@ -93,13 +96,54 @@ expect_output() {
 
 expect_error() { grep -qF -- "$1" errors || fail "expected '$1' in: $(cat errors)"; }
 
-# Sends Enter to this program with this argument, and expects a verdict that matches this pattern.
-# If $files is set, the copy starts with that folder's files.
-files=
+# Expects that the last expect_exit or replay printed just these lines.
+expect_printed() { printf '%s\n' "$@" | diff - out || fail 'it printed something else'; }
+
+# Expects that the folder crashes has one case, which is of this kind and has these keys.
+expect_only_case() {
+  expect_exit 0 "$PROGRAM" list
+  [ "$(grep -v '\.json$' out)" = "$1
+  $2" ] || fail "expected one case, $2, in: $(cat out)"
+}
+
+# Checks that run side by side each note a wrong answer, and the script fails once they're all done.
+note_wrong() { printf '%s\n' "$*" >> wrong; }
+expect_none_wrong() {
+  [ ! -e wrong ] || fail "$(wc -l < wrong) of $(ls -d case.* | wc -l) were wrong: $(sort wrong)"
+}
+
+# ---- Replays
+
+# Replays a case, and keeps what's printed in the file out. It takes the exit code to expect, the
+# launch and the keys. A script sets saved_failure if it looks at what "The case had".
+saved_failure=$stuck
+replay() {
+  exit_code=$1
+  shift
+  write_case case.json "$saved_failure" shrunk "$@"
+  expect_exit "$exit_code" "$PROGRAM" replay case.json
+}
+
+# Prints the verdict from a replay's output, without its count of keys.
+verdict() { sed -n 's/^After [^:]*: //p'; }
+
+# Takes a pattern, a launch and keys. Expects a replay's verdict to match, with the exit code that
+# goes with it.
 expect_verdict() {
-  write_case case.json "$stuck" shrunk \
-    "$(launch "$1" "$2"),\"pause_ms\":300,\"patience_ms\":10000${files:+,\"files\":\"$files\"}" enter enter
-  [ "$3" = 'quit normally' ] && exit_code=0 || exit_code=1
-  expect_exit $exit_code "$PROGRAM" replay case.json
-  sed -n 's/^After [^:]*: //p' out | grep -qx -- "$3" || fail "expected $3 in: $(cat out)"
+  pattern=$1
+  shift
+  case $pattern in
+    'quit normally' | 'still running') replay 0 "$@" ;;
+    *) replay 1 "$@" ;;
+  esac
+  verdict < out | grep -qx -- "$pattern" || fail "$*: expected $pattern in: $(cat out)"
+}
+
+# Takes a program, its one argument and a pattern for the verdict. It sends Enter twice: one for the
+# program to read, and one to keep the run going while a slow runtime gets to its report. If $files
+# is set, the copy starts with that folder's files.
+files=
+expect_after_enters() {
+  settings=$(with pause_ms 300; with patience_ms 10000)${files:+$(with files "\"$files\"")}
+  expect_verdict "$3" "$(launch "$1" "$2")$settings" enter enter
 }

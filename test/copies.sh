@@ -2,15 +2,7 @@
 # What a real copy is given: its keys' bytes, its variables and its folder.
 set -eu
 . "$(dirname "$0")/common.sh"
-
-# Replays these keys on the script in the file app, and expects this exit code.
-replay() {
-  exit_code=$1
-  shift
-  printf '{"failure":{"kind":"stuck"},"status":"shrunk","launch":{%s},"keys":[%s]}' \
-    "\"program\":\"sh\",\"arguments\":[\"$PWD/app\"]" "$(keys_json "$@")" > case.json
-  expect_exit "$exit_code" "$PROGRAM" replay case.json
-}
+app=$(launch sh "$PWD/app")
 
 # Keys arrive whole, once and in order, even around a paste that the terminal has no room for.
 long=$(seq -s, 20000)
@@ -19,7 +11,7 @@ cat > app <<END
 stty raw -echo; printf '\033[?1h\033[?2004h'
 head -c $(wc -c < expected) > "$PWD/received"
 END
-replay 0 x up "+$long" f5 escape ^w enter
+replay 0 "$app" x up "+$long" f5 escape ^w enter
 expect_line 'After 7 keys: quit normally'
 cmp expected received || fail 'the keys arrived as other bytes'
 
@@ -31,7 +23,7 @@ cat /dev/ptmx &
 dd bs=1 count=$(wc -c < expected) of="$PWD/received" 2>/dev/null
 END
 for _ in 1 2 3 4 5; do
-  replay 0 x up "+$long" f5 escape ^w enter
+  replay 0 "$app" x up "+$long" f5 escape ^w enter
   cmp expected received || fail 'a paste was mixed up as it was being read'
 done
 
@@ -40,7 +32,7 @@ cat > app <<'END'
 [ "$HOME" -ef . ] && [ "$TMPDIR" -ef . ] &&
   echo "$TERM $ESCDELAY $MINE [$XDG_CONFIG_HOME$TMUX_PANE$LINES$COLUMNS] core $(ulimit -Hc)"
 END
-(export MINE=kept XDG_CONFIG_HOME=/real TMUX_PANE=1 LINES=5 COLUMNS=5 && replay 0)
+(export MINE=kept XDG_CONFIG_HOME=/real TMUX_PANE=1 LINES=5 COLUMNS=5 && replay 0 "$app")
 expect_line '| xterm-256color 25 kept [] core 0'
 
 # From the start it leads the foreground group, and it has no file open but its terminal.
@@ -48,7 +40,7 @@ cat > app <<'END'
 read -r _ _ _ _ group _ _ foreground _ < /proc/$$/stat
 [ "$group $foreground" = "$$ $$" ] && [ ! -e /proc/$$/fd/3 ] && echo in front
 END
-replay 0
+replay 0 "$app"
 expect_line '| in front'
 
 # Its folder's name isn't a part of its failure, however the way to that folder is spelled.
@@ -56,7 +48,7 @@ ln -s scratch link
 for TMPDIR in "$PWD/scratch" "$PWD/scratch/" "$PWD/link" scratch; do
   for folder in '$HOME' '$(pwd -P)'; do
     echo "echo \"thread 'main' panicked at $folder/ui.rs:4:5:\"; exit 101" > app
-    replay 1
+    replay 1 "$app"
     expect_line 'After 0 keys: exit-101 (panic at ./ui.rs:4:5)'
   done
 done

@@ -42,16 +42,16 @@ GOCACHE="$here/cache" go build -o app app.go
 for cleanups in '' nothing again wrap fail 'again wrap again'; do
   (
     export CLEANUPS="$cleanups"
-    expect_verdict "$here/app" panic "exit-2 (panic at $here/app.go:10)"
-    expect_verdict "$here/app" index "exit-2 (panic at $here/app.go:11)"
-    expect_verdict "$here/app" library "exit-2 (panic at .*/strings.go:[0-9]* from $here/app.go:14)"
+    expect_after_enters "$here/app" panic "exit-2 (panic at $here/app.go:10)"
+    expect_after_enters "$here/app" index "exit-2 (panic at $here/app.go:11)"
+    expect_after_enters "$here/app" library "exit-2 (panic at .*/strings.go:[0-9]* from $here/app.go:14)"
   )
 done
-expect_verdict "$here/app" fault "exit-2 (panic at $here/app.go:12)"
+expect_after_enters "$here/app" fault "exit-2 (panic at $here/app.go:12)"
 
 # A signal that's a crash in any other program is one here, and a request to stop isn't.
 for signal in 4 5 6 7 8 11 31; do
-  expect_verdict "$here/app" $signal "exit-2 (panic at $here/app.go:13)"
+  expect_after_enters "$here/app" $signal "exit-2 (panic at $here/app.go:13)"
 done
-for signal in 0 1 2 3 15; do expect_verdict "$here/app" $signal 'quit normally'; done
+for signal in 0 1 2 3 15; do expect_after_enters "$here/app" $signal 'quit normally'; done
 expect_tidy

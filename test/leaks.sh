@@ -53,7 +53,7 @@ if ! grep -q 'thread leak' out; then
 fi
 
 # With an argument, it has two threads, which race.
-expect_verdict "$PWD/app" race 'exit-66 (ThreadSanitizer: data race .*app.c:5 in work)'
+expect_after_enters "$PWD/app" race 'exit-66 (ThreadSanitizer: data race .*app.c:5 in work)'
 expect_exit 0 "$PROGRAM" hunt --seed 1 --runs 10 --patience 10s -o none ./app
 expect_text ', and 0 failed.'
 expect_tidy

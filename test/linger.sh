@@ -3,32 +3,21 @@
 set -eu
 . "$(dirname "$0")/common.sh"
 cc -w -o timers "$tests/timers.c"
+saved_failure=$segfault
 
-# Replays s on a program that reads one key and then runs the first argument, with the settings in
-# the second. Expects this exit code, and exactly these lines after the program's first.
-replay() {
-  printf 'stty -icanon -echo; echo ready; head -c 1 >/dev/null; %s\n' "$1" > app
-  printf '{"failure":{"kind":"signal","number":11},"status":"shrunk","launch":{%s},"keys":[%s]}' \
-    "\"program\":\"sh\",\"arguments\":[\"$PWD/app\"]${2:+,$2}" "$(keys_json s)" > case.json
-  expect_exit "$3" "$PROGRAM" replay case.json
-  [ "$(cat out)" = "Keys: s
-| ready
-$4" ] || fail "$1 with $2: expected $4, and not: $(cat out)"
-}
+replay 0 "$(after_key 'sleep 3; kill -11 $$')" s
+expect_printed 'Keys: s' '| ready' 'After 1 key: still running' 'The case had: SIGSEGV'
 
-survived='After 1 key: still running
-The case had: SIGSEGV'
-traceback='Traceback (most recent call last):
-  File "app.py", line 7, in main
-ValueError: bad'
+replay 1 "$(after_key 'sleep 1; kill -11 $$'; with linger_ms 60000)" s
+expect_printed 'Keys: s' '| ready' 'After 1 key: SIGSEGV'
 
-replay 'sleep 3; kill -11 $$' '' 0 "$survived"
-replay 'sleep 1; kill -11 $$' '"linger_ms":60000' 1 'After 1 key: SIGSEGV'
-replay 'cat >/dev/null' '"patience_ms":500,"linger_ms":2000' 0 "$survived"
-replay "sleep 0.3; echo '$traceback'; sleep 2; exit 1" '"patience_ms":4000,"linger_ms":1500' 1 \
-  "$(echo "$traceback" | sed 's/^/| /')
-After 1 key: exit-1 (ValueError at app.py:7)
-The case had: SIGSEGV"
+replay 0 "$(after_key 'cat >/dev/null'; with patience_ms 500; with linger_ms 2000)" s
+expect_printed 'Keys: s' '| ready' 'After 1 key: still running' 'The case had: SIGSEGV'
+
+app=$(after_key "sleep 0.3; $(traceback); sleep 2; exit 1")
+replay 1 "$app$(with patience_ms 4000; with linger_ms 1500)" s
+expect_printed 'Keys: s' '| ready' "$(traceback_on_screen)" "After 1 key: exit-1 $place" \
+  'The case had: SIGSEGV'
 
 # Hunts in timers.c with this argument, and expects one case, which has these keys and replays.
 expect_hunt_finds() {
@@ -36,9 +25,7 @@ expect_hunt_finds() {
   expect_exit 1 "$PROGRAM" hunt --seed 1 --runs 24 --max-keys 12 --jobs 24 --word /find \
     --word s --linger 500ms ./timers "$1"
   if grep -q -- --linger out; then fail "a linger was suggested for no reason: $(cat out)"; fi
-  expect_exit 0 "$PROGRAM" list
-  [ "$(grep -v '\.json$' out)" = "SIGSEGV
-  $2" ] || fail "expected one case, $2, in: $(cat out)"
+  expect_only_case SIGSEGV "$2"
   grep -q '"linger_ms":500[,}]' crashes/*/*.json || fail "no linger in: $(cat crashes/*/*.json)"
   expect_exit 1 "$PROGRAM" replay crashes/*/*.json
 }

@@ -3,34 +3,25 @@
 set -eu
 . "$(dirname "$0")/common.sh"
 
-traceback='echo "Traceback (most recent call last):
-  File \"app.py\", line 7, in main
-ValueError: bad"'
-place='(ValueError at app.py:7)'
-
 # Replays q on a program that reads one key and then runs the first argument, with the quit codes in
 # the second. Expects this exit code and verdict.
-replay() {
-  printf 'stty -icanon -echo; echo ready; head -c 1 >/dev/null; %s\n' "$1" > app
-  printf '{"failure":{"kind":"stuck"},"status":"shrunk","launch":{%s},"keys":[%s]}' \
-    "\"program\":\"sh\",\"arguments\":[\"$PWD/app\"]${2:+,\"quit_codes\":[$2]}" \
-    "$(keys_json q)" > case.json
-  expect_exit "$3" "$PROGRAM" replay case.json
+expect_end() {
+  replay "$3" "$(after_key "$1")${2:+$(with quit_codes "[$2]")}" q
   expect_line "After 1 key: $4"
 }
 
-replay "$traceback; exit 130" '' 1 "exit-130 $place"
-replay "$traceback; exit 130" 130 0 'quit normally'
-replay "$traceback; sleep 0.3; exit 130" 2,130 0 'quit normally'
-replay "$traceback; exit 1" 2,130 1 "exit-1 $place"
-replay 'exit 139' 11,139 0 'quit normally'
-replay 'kill -11 $$' 11,139 1 SIGSEGV
+expect_end "$(traceback); exit 130" '' 1 "exit-130 $place"
+expect_end "$(traceback); exit 130" 130 0 'quit normally'
+expect_end "$(traceback); sleep 0.3; exit 130" 2,130 0 'quit normally'
+expect_end "$(traceback); exit 1" 2,130 1 "exit-1 $place"
+expect_end 'exit 139' 11,139 0 'quit normally'
+expect_end 'kill -11 $$' 11,139 1 SIGSEGV
 
 # A log viewer with no bug, which redraws its log as it quits.
 cat > viewer <<END
-stty -icanon -echo; $traceback
+stty -icanon -echo; $(traceback)
 until [ "\$(head -c 1)" = q ]; do :; done
-$traceback; exit 130
+$(traceback); exit 130
 END
 hunt() { "$PROGRAM" hunt --seed 1 --runs 48 --max-keys 12 --word q "$@" sh "$PWD/viewer"; }
 expect_exit 0 hunt --quit-code 2 --quit-code 130

@@ -24,12 +24,12 @@ async def group(work):
 input("> ")
 $1
 END
-  expect_verdict "$python" "$here/app.py" "$2"
+  expect_after_enters "$python" "$here/app.py" "$2"
 }
 
 in_node() {
   printf 'fs = require("fs"); fs.readSync(0, Buffer.alloc(9)); fs.writeSync(1, "> x")\n%s\n' "$1" > app.cjs
-  expect_verdict "$node" "$here/app.cjs" "$2"
+  expect_after_enters "$node" "$here/app.cjs" "$2"
 }
 
 in_python '[][1]' "exit-1 (IndexError at $here/app.py:6)"
@@ -87,17 +87,17 @@ for folder in plain 'é 100% #1'; do
   mkdir "$folder"
   (
     files="$here/start" TMPDIR="$here/$folder"
-    expect_verdict "$python" error.py 'exit-1 (IndexError at \./error.py:1)'
-    expect_verdict "$node" error.cjs 'exit-1 (uncaught error at Object.<anonymous> (\./error.cjs:2:6))'
-    expect_verdict "$node" error.mjs 'exit-1 (uncaught error at file://\./error.mjs:2:6)'
-    expect_verdict "$node" value.cjs 'exit-1 (uncaught error at /*\./value.cjs:2)'
+    expect_after_enters "$python" error.py 'exit-1 (IndexError at \./error.py:1)'
+    expect_after_enters "$node" error.cjs 'exit-1 (uncaught error at Object.<anonymous> (\./error.cjs:2:6))'
+    expect_after_enters "$node" error.mjs 'exit-1 (uncaught error at file://\./error.mjs:2:6)'
+    expect_after_enters "$node" value.cjs 'exit-1 (uncaught error at /*\./value.cjs:2)'
   )
 done
 
 echo 'int getchar(void); int main(void) { return getchar() + 2147483647; }' > app.c
 cc -fsanitize=undefined -fno-sanitize-recover -o app app.c
-expect_verdict "$here/app" '' 'exit-1 (.*undefined.behavior.* app.c:1:[0-9]*.*)'
+expect_after_enters "$here/app" '' 'exit-1 (.*undefined.behavior.* app.c:1:[0-9]*.*)'
 echo 'long write(int, char *, long); int main(void) { return (int)write(1, "> abc", 5) + 2147483647; }' > app.c
 cc -fsanitize=undefined -fno-sanitize-recover -o app app.c
-expect_verdict "$here/app" '' 'exit-1 (.*undefined.behavior.* app.c:1:[0-9]*.*)'
+expect_after_enters "$here/app" '' 'exit-1 (.*undefined.behavior.* app.c:1:[0-9]*.*)'
 expect_tidy

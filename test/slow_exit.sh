@@ -2,64 +2,47 @@
 # Programs that print a crash report and take a moment to exit, from the replay to the hunt.
 set -eu
 . "$(dirname "$0")/common.sh"
+saved_failure=$(raised 1)
+crash="exit-1 $place"
+shown="| ready
+$(traceback_on_screen)"
+patient=$(with patience_ms 3000)
 
-take_key='head -c 1 >/dev/null'
-traceback='echo "Traceback (most recent call last):
-  File \"app.py\", line 7, in main
-ValueError: bad"'
-crash='exit-1 (ValueError at app.py:7)'
-shown='| ready
-| Traceback (most recent call last):
-|   File "app.py", line 7, in main
-| ValueError: bad'
+replay 1 "$(after_key "$(traceback); sleep 0.3; exit 1")$patient" x
+expect_printed 'Keys: x' "$shown" "After 1 key: $crash"
 
-# Replays these keys on a program that reads one key and then runs the first argument. Expects this
-# exit code, and exactly these lines after the one that lists the keys.
-replay() {
-  printf 'stty -icanon -echo; echo ready; %s; %s\n' "$take_key" "$1" > app
-  exit_code=$2 lines=$3
-  shift 3
-  printf '{"failure":{%s},"status":"shrunk","launch":{%s,"patience_ms":3000},"keys":[%s]}' \
-    '"kind":"exit","number":1,"site":"ValueError at app.py:7"' \
-    "\"program\":\"sh\",\"arguments\":[\"$PWD/app\"]" "$(keys_json "$@")" > case.json
-  expect_exit "$exit_code" "$PROGRAM" replay case.json
-  [ "$(sed 1d out)" = "$lines" ] || fail "$(cat app): expected $lines, and not: $(cat out)"
-}
+replay 1 "$(after_key "$(traceback); sleep 0.3; exit 1")$patient" x a b
+expect_printed 'Keys: x a b' "$shown" "After 1 key: $crash"
 
-crashed="$shown
-After 1 key: $crash"
-replay "$traceback; sleep 0.3; exit 1" 1 "$crashed" x
-replay "$traceback; sleep 0.3; exit 1" 1 "$crashed" x a b
-replay "stty icanon; $traceback; sleep 1; exit 1" 1 "$crashed" x a enter
-replay "echo \"thread 'main' panicked at ui.rs:4:5:\"; sleep 0.3; kill -6 \$\$" 1 "| ready
-| thread 'main' panicked at ui.rs:4:5:
-After 1 key: SIGABRT (panic at ui.rs:4:5)
-The case had: $crash" x a
+replay 1 "$(after_key "stty icanon; $(traceback); sleep 1; exit 1")$patient" x a enter
+expect_printed 'Keys: x a Enter' "$shown" "After 1 key: $crash"
 
-replay "$traceback; sleep 0.3; exit 0" 0 "$shown
-After 1 key: quit normally
-The case had: $crash" x
-replay "$traceback; $take_key; exit 1" 0 "$shown
-After 2 keys: quit normally
-The case had: $crash" x q
-replay "$traceback; $take_key; exit 1" 0 "$shown
-After 1 key: still running
-The case had: $crash" x
+panic="thread 'main' panicked at ui.rs:4:5:"
+replay 1 "$(after_key "echo \"$panic\"; sleep 0.3; kill -6 \$\$")$patient" x a
+expect_printed 'Keys: x a' '| ready' "| $panic" 'After 1 key: SIGABRT (panic at ui.rs:4:5)' \
+  "The case had: $crash"
+
+replay 0 "$(after_key "$(traceback); sleep 0.3; exit 0")$patient" x
+expect_printed 'Keys: x' "$shown" 'After 1 key: quit normally' "The case had: $crash"
+
+recovers=$(after_key "$(traceback); $take_key; exit 1")$patient
+replay 0 "$recovers" x q
+expect_printed 'Keys: x q' "$shown" 'After 2 keys: quit normally' "The case had: $crash"
+replay 0 "$recovers" x
+expect_printed 'Keys: x' "$shown" 'After 1 key: still running' "The case had: $crash"
 
 # Hunts in a program that runs the first argument when it reads an x.
 expect_hunt_finds_x() {
   cat > app <<END
-stty -icanon -echo; echo ready
+$get_ready
 until [ "\$(head -c 1)" = x ]; do :; done
 $1
 END
   rm -rf crashes
   expect_exit 1 "$PROGRAM" hunt --seed 1 --runs 48 --max-keys 12 --word x sh "$PWD/app"
-  expect_exit 0 "$PROGRAM" list
-  [ "$(grep -v '\.json$' out)" = "$crash
-  x" ] || fail "expected one case, x, in: $(cat out)"
+  expect_only_case "$crash" x
 }
 
-expect_hunt_finds_x "stty icanon echo; $traceback; sleep 1; exit 1"
-expect_hunt_finds_x "$traceback; sleep 0.2; exit 1"
+expect_hunt_finds_x "stty icanon echo; $(traceback); sleep 1; exit 1"
+expect_hunt_finds_x "$(traceback); sleep 0.2; exit 1"
 expect_tidy
