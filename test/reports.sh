@@ -10,44 +10,44 @@ dies_after() {
   # In line mode, a run waits half a second for a prompt in any case.
   for report in report 'line-mode report 600'; do
     for later in '' 'a up' 'a enter' '+pasted' '^c' '^z a' '^d'; do
-      check "key $report $1 cancel" "x $later" "1 key: exit-1 $place"
+      expect_replay "key $report $1 cancel" "x $later" "1 key: exit-1 $place"
     done
 
-    check "key key $report $1 abort" 'a x a enter' "2 keys: SIGABRT $place"
-    check "key $report $1 quit" 'x a enter' '1 key: quit normally'
-    check "$report $1 cancel" 'a enter' "0 keys: exit-1 $place"
+    expect_replay "key key $report $1 abort" 'a x a enter' "2 keys: SIGABRT $place"
+    expect_replay "key $report $1 quit" 'x a enter' '1 key: quit normally'
+    expect_replay "$report $1 cancel" 'a enter' "0 keys: exit-1 $place"
   done
 }
 
 # The report may come late, in parts or from a paste. A thread may be waiting for a key that never
 # comes, and the answer to a query isn't a key.
 dies_awkwardly() {
-  check 'key 400 report sleep cancel' 'x a b' "1 key: exit-1 $place"
-  check 'key heading 400 place sleep cancel' 'x a b' "1 key: exit-1 $place"
-  check 'key heading 1500 place 1000 cancel' 'x a b' "1 key: exit-1 $place"
-  check 'key 1500 report 1000 cancel' 'x a b' "1 key: exit-1 $place"
-  check 'key key-thread report sleep cancel' x "1 key: exit-1 $place"
-  check 'key sleep key report sleep cancel' +axb "1 key: exit-1 $place"
-  check 'key key report sleep query sleep cancel' +ax "1 key: exit-1 $place"
-  check 'key poll report sleep cancel' 'a x a' "2 keys: exit-1 $place"
-  check 'key other-report key report sleep cancel' 'a x a' "2 keys: exit-1 $place"
-  check 'key other-report 1500 report 1000 cancel' x "1 key: exit-1 $place"
+  expect_replay 'key 400 report sleep cancel' 'x a b' "1 key: exit-1 $place"
+  expect_replay 'key heading 400 place sleep cancel' 'x a b' "1 key: exit-1 $place"
+  expect_replay 'key heading 1500 place 1000 cancel' 'x a b' "1 key: exit-1 $place"
+  expect_replay 'key 1500 report 1000 cancel' 'x a b' "1 key: exit-1 $place"
+  expect_replay 'key key-thread report sleep cancel' x "1 key: exit-1 $place"
+  expect_replay 'key sleep key report sleep cancel' +axb "1 key: exit-1 $place"
+  expect_replay 'key key report sleep query sleep cancel' +ax "1 key: exit-1 $place"
+  expect_replay 'key poll report sleep cancel' 'a x a' "2 keys: exit-1 $place"
+  expect_replay 'key other-report key report sleep cancel' 'a x a' "2 keys: exit-1 $place"
+  expect_replay 'key other-report 1500 report 1000 cancel' x "1 key: exit-1 $place"
 }
 
 # However and whenever it reads another key, its report no longer counts.
 recovers_by() {
   for before in 'report' 'report sleep' 'report load' '400 report sleep'; do
-    check "key $before $1 cancel" 'x q' '2 keys: quit normally'
-    check "key $before $1 sleep cancel" 'x q a' '3 keys: quit normally'
-    check "key $before $1 abort" 'x q' '2 keys: SIGABRT'
+    expect_replay "key $before $1 cancel" 'x q' '2 keys: quit normally'
+    expect_replay "key $before $1 sleep cancel" 'x q a' '3 keys: quit normally'
+    expect_replay "key $before $1 abort" 'x q' '2 keys: SIGABRT'
   done
 
-  check "key sleep report sleep $1 cancel" +xq '1 key: quit normally'
-  check "key load key sleep report sleep $1 cancel" 'a x q' '3 keys: quit normally'
-  check "report $1 cancel" q '1 key: quit normally'
-  check "key line-mode report $1 cancel" 'x q enter' '3 keys: quit normally'
-  check "key line-mode report $1 cancel" 'x ^d' '2 keys: quit normally'
-  check "key report $1 cancel" 'x ^c' '2 keys: quit normally'
+  expect_replay "key sleep report sleep $1 cancel" +xq '1 key: quit normally'
+  expect_replay "key load key sleep report sleep $1 cancel" 'a x q' '3 keys: quit normally'
+  expect_replay "report $1 cancel" q '1 key: quit normally'
+  expect_replay "key line-mode report $1 cancel" 'x q enter' '3 keys: quit normally'
+  expect_replay "key line-mode report $1 cancel" 'x ^d' '2 keys: quit normally'
+  expect_replay "key report $1 cancel" 'x ^c' '2 keys: quit normally'
 }
 
 # However far it has got through the keys that are waiting, and whatever was sent behind them, only
@@ -55,27 +55,27 @@ recovers_by() {
 falls_behind() {
   for later in q up +pasted; do
     for before in 'sleep key' 'sleep key sleep key'; do
-      check "key file $before sleep report sleep key cancel" "+abcd $later" '2 keys: quit normally'
-      check "key file $before sleep report sleep cancel" "+abcd $later" "2 keys: exit-1 $place"
+      expect_replay "key file $before sleep report sleep key cancel" "+abcd $later" '2 keys: quit normally'
+      expect_replay "key file $before sleep report sleep cancel" "+abcd $later" "2 keys: exit-1 $place"
     done
   done
 }
 
 # The patience counts from the report, and a program that outlasts it gets no special treatment.
 outlasts_patience() {
-  check 'key report 3000 cancel' x '1 key: still running'
-  check 'key report 3000 cancel' 'x a' '2 keys: freeze-stuck'
-  check 'key report 1500 log 1500 cancel' x '1 key: still running'
-  check 'report 3000 cancel' a '1 key: freeze-stuck'
+  expect_replay 'key report 3000 cancel' x '1 key: still running'
+  expect_replay 'key report 3000 cancel' 'x a' '2 keys: freeze-stuck'
+  expect_replay 'key report 1500 log 1500 cancel' x '1 key: still running'
+  expect_replay 'report 3000 cancel' a '1 key: freeze-stuck'
 }
 
 # With no report, or once it has recovered, nothing waits for the patience.
 is_not_delayed() {
   patience=30000 started=$(date +%s)
-  check 'key log key' x '1 key: still running'
-  check 'key log key' 'x ^c' '2 keys: quit normally'
-  check 'key report poll key key' 'x a' '2 keys: still running'
-  [ $(($(date +%s) - started)) -lt 30 ] || echo 'a run waited with no report to wait for' >> wrong
+  expect_replay 'key log key' x '1 key: still running'
+  expect_replay 'key log key' 'x ^c' '2 keys: quit normally'
+  expect_replay 'key report poll key key' 'x a' '2 keys: still running'
+  [ $(($(date +%s) - started)) -lt 30 ] || note_wrong 'a run waited with no report to wait for'
 }
 
 for delay in sleep spin load discard join; do dies_after $delay & done

@@ -11,19 +11,15 @@ write_steps() {
 
 # Replays the keys in the second argument on a program that takes the steps in the first, and
 # expects the verdict in the third. Several of these run at once, and each notes a wrong answer.
-check() {
+expect_replay() {
   write_steps "$stuck" "$1" "$2"
-  verdict=$("$PROGRAM" replay "$case_file" 2>&1 | grep -E '^(After |crashkeys: )') || true
-  [ "$verdict" = "After $3" ] || printf '%s\n' "[$1] with [$2]: $verdict, and not After $3" >> wrong
+  line=$("$PROGRAM" replay "$case_file" 2>&1 | grep -E '^(After |crashkeys: )') || true
+  [ "$line" = "After $3" ] || note_wrong "[$1] with [$2]: $line, and not After $3"
 }
 
-# Likewise checks them as a case of SIGABRT, and expects that line, less the case's path.
+# Likewise runs `check` on them, as a case of SIGABRT, and expects that line, less the case's path.
 expect_check() {
   write_steps '{"kind":"signal","number":6}' "$1" "$2"
   line=$("$PROGRAM" check --repeats 2 "$case_file" 2>&1 | sed -n "1s| $case_file||p")
-  [ "$line" = "$3" ] || printf '%s\n' "[$1] with [$2]: $line, and not $3" >> wrong
-}
-
-expect_none_wrong() {
-  [ ! -e wrong ] || fail "$(wc -l < wrong) of $(ls case.* | wc -l) were wrong: $(sort wrong)"
+  [ "$line" = "$3" ] || note_wrong "[$1] with [$2]: $line, and not $3"
 }

@@ -40,32 +40,32 @@ expect_text ', and 0 failed.'
 suspends_by() {
   for key in ^z z; do
     for before in '' sleep spin 'line-mode sleep'; do
-      check "$1 no-signals key $before $2 key-mode key abort" "$key x" '2 keys: SIGABRT'
+      expect_replay "$1 no-signals key $before $2 key-mode key abort" "$key x" '2 keys: SIGABRT'
     done
   done
 
-  check "$1 no-signals $2 key $2 key $2 key quit" '^z ^z q' '3 keys: quit normally'
-  check "$1 no-signals key $2 20000" '^z a' '2 keys: freeze-stuck'
+  expect_replay "$1 no-signals $2 key $2 key $2 key quit" '^z ^z q' '3 keys: quit normally'
+  expect_replay "$1 no-signals key $2 20000" '^z a' '2 keys: freeze-stuck'
 }
 
 for start in '' wrapped; do
   for way in suspend suspend-group stop; do suspends_by "$start" $way & done
 
   # The terminal's own signal stops it too, after any handler has run.
-  check "$start key abort" '^z x' '2 keys: SIGABRT' &
-  check "$start catch-suspend key abort" '^z ^z x' '3 keys: SIGABRT' &
-  (linger=5000 && check "$start abort-on-continue key" ^z '1 key: SIGABRT') &
+  expect_replay "$start key abort" '^z x' '2 keys: SIGABRT' &
+  expect_replay "$start catch-suspend key abort" '^z ^z x' '3 keys: SIGABRT' &
+  (linger=5000 && expect_replay "$start abort-on-continue key" ^z '1 key: SIGABRT') &
   for _ in $(seq 20); do
-    (linger=5000 && check "$start abort-on-suspend key" ^z '1 key: SIGABRT') &
+    (linger=5000 && expect_replay "$start abort-on-suspend key" ^z '1 key: SIGABRT') &
   done
 
   # So does using a terminal that it has lost, which it's then given back.
   for use in '' key-mode; do
-    check "$start key lose-terminal $use key abort" 'a x' '2 keys: SIGABRT' &
+    expect_replay "$start key lose-terminal $use key abort" 'a x' '2 keys: SIGABRT' &
   done
 
   # One that doesn't suspend itself is never continued.
-  check "$start abort-on-continue no-signals key key quit" '^z q' '2 keys: quit normally' &
+  expect_replay "$start abort-on-continue no-signals key key quit" '^z q' '2 keys: quit normally' &
 done
 
 wait
