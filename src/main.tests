@@ -1,11 +1,11 @@
 // These run main on a simulated machine. What needs a real terminal is in the scripts in test/.
 import server/scenarios { CommandResult, run_command }
 
-fn case_with(keys_json: Str) -> Text {
-  `{"failure":{"kind":"signal","number":11},"status":"shrunk","launch":{"program":"/bin/app"},`
-    + `"keys":`
-    + keys_json
-    + "}"
+const segfault = `{"kind":"signal","number":11}`
+
+fn case_with(keys_json: Str, failure: Str = segfault, status: Str = "shrunk") -> Text {
+  launch = `"launch":{"program":"/bin/app"}`
+  "\{\"failure\":{failure},\"status\":\"{status}\",{launch},\"keys\":{keys_json}}"
 }
 
 fn with_case(text: Str, scene: fn()) {
@@ -18,6 +18,42 @@ test "list shows the saved cases" with scenarios {
       == CommandResult { stdout: "SIGSEGV\n  Up x Paste(\"hi\")\n    crashes/SIGSEGV/a.json\n" }
     expect run_command("list missing").exit_code == 2
   })
+}
+
+test "list groups cases by kind, and remarks on any that isn't shrunk" with scenarios {
+  assertion = `{"kind":"signal","number":6,"site":"assertion at ui.c:9"}`
+  arrows = `[{"special":"down"},{"special":"down"},{"char":" "}]`
+  mixed = `[{"alt":"f"},{"ctrl":"w"},{"paste":"x\ny"}]`
+  files: List<(Text, Text)> = [
+    ("old/a/1.json", case_with(`[{"paste":"aaaaa"}]`)),
+    ("old/a/2.json", case_with(arrows, status: "unfinished")),
+    ("old/b/1.json", case_with(mixed, assertion, "unrepeatable")),
+    ("old/c/1.json", case_with("[]", `{"kind":"spinning"}`)),
+    ("old/c/notes.txt", "Not a case.\n"),
+  ]
+
+  listed = [
+    "SIGABRT (assertion at ui.c:9)",
+    `  Alt+f Ctrl+w Paste("x\ny") (didn't fail the same way every time, so not shrunk)`,
+    "    old/b/1.json",
+    "SIGSEGV",
+    "  Down×2 Space (shrinking was interrupted)",
+    "    old/a/2.json",
+    `  Paste("a"×5)`,
+    "    old/a/1.json",
+    "freeze-spinning",
+    "  (no keys)",
+    "    old/c/1.json",
+  ]
+
+  scenarios.run(
+    main,
+    autostart: false,
+    files: files.map(((name, text)) => (name[..], text.bytes)),
+    () => {
+      expect run_command("list old") == CommandResult { stdout: listed.join("\n") + "\n" }
+    },
+  )
 }
 
 test "a linger has to be from 40ms to 1h" with scenarios {

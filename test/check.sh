@@ -10,13 +10,14 @@ expect_output 2 "$PROGRAM" check < /dev/null
 expect_error crashes
 mkdir crashes
 echo '0 cases' | expect_output 0 "$PROGRAM" check
+echo 'Not a case.' > crashes/notes.txt
+echo '0 cases' | expect_output 0 "$PROGRAM" check
 
 # Each case is run with its own settings.
 write_case crashes/a/1.json "$segfault" shrunk "$mended" x
 write_case crashes/a/2.json "$segfault" shrunk "$(after_key 'sleep 0.3; kill -11 $$'; with linger_ms 60000)" x
 write_case crashes/B/deep/3.json "$(raised 1)" shrunk "$(after_key "$(traceback app.py 8); exit 1")" x
 write_case crashes/c.json "$stuck" shrunk "$(after_key 'exec sleep 60'; with patience_ms 500)" x a
-echo 'Not a case.' > crashes/notes.txt
 cp -R crashes before
 expect_output 1 "$PROGRAM" check <<'END'
 changed crashes/B/deep/3.json: was exit-1 (ValueError at app.py:7), now exit-1 (ValueError at app.py:8)
@@ -35,6 +36,22 @@ fixed old/1.json
 fixed old/2.json
 fixed old/3.json
 3 cases: 3 fixed
+END
+
+# An exit code is a crash only if the case or a shell would call it one.
+write_case ends/1.json "$segfault" shrunk "$(after_key 'exit 3'; with crash_codes '[3]')" x
+write_case ends/2.json "$segfault" shrunk "$(after_key 'exit 3')" x
+write_case ends/3.json "$segfault" shrunk "$(after_key 'exit 139')" x
+write_case ends/4.json "$segfault" shrunk "$(after_key 'kill -15 $$')" x
+write_case ends/5.json '{"kind":"spinning"}' shrunk \
+  "$(after_key 'while :; do :; done'; with patience_ms 1000)" x a
+expect_output 1 "$PROGRAM" check --repeats 2 ends <<'END'
+changed ends/1.json: was SIGSEGV, now exit-3
+fixed ends/2.json
+fails ends/3.json: SIGSEGV
+fixed ends/4.json
+fails ends/5.json: freeze-spinning
+5 cases: 2 fails, 1 changed, 2 fixed
 END
 
 write_case g/1.json "$segfault" shrunk "$(after_key 'exit 0')" q a b

@@ -44,12 +44,13 @@ after_key() { shell "$get_ready; $take_key; $1"; }
 # Prints a setting and its JSON value, to follow a launch, as in "$(launch cat; with rows 7)".
 with() { printf ',"%s":%s' "$1" "$2"; }
 
-# Prints keys as JSON. A word is a character, ^ and a letter, a special key, or + and a paste.
+# Prints keys as JSON. A word is a character, ^ or alt- and a letter, a special key, or + and a paste.
 keys_json() {
   for key; do
     case $key in
       ?) printf '{"char":"%s"}\n' "$key" ;;
       ^?) printf '{"ctrl":"%s"}\n' "${key#?}" ;;
+      alt-?) printf '{"alt":"%s"}\n' "${key#alt-}" ;;
       +*) printf '{"paste":"%s"}\n' "${key#?}" ;;
       *) printf '{"special":"%s"}\n' "$key" ;;
     esac

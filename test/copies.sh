@@ -27,6 +27,19 @@ for _ in 1 2 3 4 5; do
   cmp expected received || fail 'a paste was mixed up as it was being read'
 done
 
+# Its terminal has the case's size, and its keys follow the modes that it has set.
+cat > app <<'END'
+stty -icanon -echo -iexten; printf '\033[?1h\033[?2004h'; stty size
+head -c 20 | od -An -tx1 | tr -d ' \n'; echo; kill -11 $$
+END
+write_case case.json "$segfault" shrunk "$app$(with columns 50; with rows 7)" up alt-f ^w +hi
+expect_output 1 "$PROGRAM" replay case.json <<'END'
+Keys: Up Alt+f Ctrl+w Paste("hi")
+| 7 50
+| 1b4f411b66171b5b3230307e68691b5b3230317e
+After 4 keys: SIGSEGV
+END
+
 # It gets the user's variables, except those that would lead it out of its folder or its terminal.
 cat > app <<'END'
 [ "$HOME" -ef . ] && [ "$TMPDIR" -ef . ] &&

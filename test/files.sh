@@ -24,6 +24,11 @@ mkdir elsewhere
 (cd elsewhere && expect_exit 1 "$PROGRAM" replay ../crashes/SIGSEGV/1-keys-*.json &&
   expect_line 'After 1 key: SIGSEGV')
 
+# A replay has listed its keys by the time that it finds its files gone.
+write_case case.json "$segfault" shrunk "$(shell cat; with files '"/no/such/folder"')" x
+echo 'Keys: x' | expect_output 2 "$PROGRAM" replay case.json
+expect_error /no/such/folder
+
 ln -s "$PWD/out" start/link
 expect_exit 2 "$PROGRAM" hunt --files start sh -c ./app
 expect_text "isn't a plain file or a folder"

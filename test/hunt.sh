@@ -18,6 +18,18 @@ for case in crashes/*/*.json; do
   if grep -q '^The case had' out; then fail "$case failed in another way: $(cat out)"; fi
 done
 
+# A failure before any key ends the hunt. A case is named by a hash of its JSON, so this pins that.
+expect_output 1 "$PROGRAM" hunt --seed 1 --out early sh -c 'kill -11 $$' <<'END'
+Seed 1
+Run 1: SIGSEGV after 0 keys
+  (no keys)
+
+1 run saw 0 layout shapes, and 1 failed.
+SIGSEGV
+  (no keys)
+    early/SIGSEGV/0-keys-1dc27b5f5ba8c343.json
+END
+
 # A program that only ever quits has no failures, whatever its exit code.
 expect_exit 0 "$PROGRAM" hunt --seed 1 --runs 100 -o none sh -c 'read line; exit 1'
 expect_text ', and 0 failed.'

@@ -58,6 +58,33 @@ expect_exit 1 "$PROGRAM" replay --move /old/app=. case.json
 expect_line 'The case had: exit-1 (ValueError at /old/app/run.sh:7)'
 cmp before.json case.json || fail 'a move changed the case'
 
+# Writes a case whose program prints the report on standard input, from a file in a folder that has
+# moved. It takes a name, an exit code and the report's place.
+write_report() {
+  cat > "reports/$1.txt"
+  write_case "runtimes/$1.json" "{\"kind\":\"exit\",\"number\":$2,\"site\":\"$3\"}" shrunk \
+    "$(after_key "cat $1.txt; exit $2"; with files '"/old/reports"')" x
+}
+
+# A place outside OLD stays as it is, whichever runtime gave it.
+mkdir reports
+printf '%b\n' 'panic: bad' '' 'goroutine 1 [running]:' 'main.pick()' '\t/app/ui.go:12 +0x1d' \
+  'main.main()' '\t/app/main.go:5 +0x17' | write_report go 2 'panic at /app/ui.go:12'
+printf '%b\n' 'Exception in thread "main" java.lang.IllegalStateException: bad' \
+  '\tat Ui.pick(Ui.java:12)' '\tat Ui.main(Ui.java:5)' |
+  write_report java 1 'java.lang.IllegalStateException at Ui.pick(Ui.java:12)'
+printf '%s\n' /app/ui.js:12 "  throw new Error('bad')" '  ^' '' 'Error: bad' \
+  '    at pick (/app/ui.js:12:9)' '' 'Node.js v20.0.0' |
+  write_report node 1 'uncaught error at pick (/app/ui.js:12:9)'
+echo 'free(): invalid pointer' | write_report libc 1 'free(): invalid pointer'
+expect_output 1 "$PROGRAM" check --repeats 2 --move /old=. runtimes <<'END'
+fails runtimes/go.json: exit-2 (panic at /app/ui.go:12)
+fails runtimes/java.json: exit-1 (java.lang.IllegalStateException at Ui.pick(Ui.java:12))
+fails runtimes/libc.json: exit-1 (free(): invalid pointer)
+fails runtimes/node.json: exit-1 (uncaught error at pick (/app/ui.js:12:9))
+4 cases: 4 fails
+END
+
 # A hunt's own case follows its program, even one that it was given by way of "..".
 mkdir first hunts
 printf '#!/bin/sh\nread line && kill -11 $$\n' > first/app

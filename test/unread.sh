@@ -34,10 +34,32 @@ unsure unread/4.json: keys unread
 4 cases: 4 unsure
 END
 
+# Whether the terminal takes a key for itself depends on its modes.
+reader() { shell "${1:+stty $1; }echo ready; cat >/dev/null"; }
+write_case modes/1.json "$segfault" shrunk "$(reader)" enter a backspace
+write_case modes/2.json "$segfault" shrunk "$(reader '-icanon -echo')" a backspace
+write_case modes/3.json "$segfault" shrunk "$(reader '-icanon -echo ixon')" a ^s
+write_case modes/4.json "$segfault" shrunk "$(reader '-icanon -echo ixon')" a ^q
+write_case modes/5.json "$segfault" shrunk "$(reader '-icanon -echo -ixon')" a ^s
+write_case modes/6.json "$segfault" shrunk "$(reader)" enter ^d
+write_case modes/7.json "$segfault" shrunk "$(reader '-icanon -echo -isig')" a ^c
+expect_output 2 "$PROGRAM" check --repeats 2 modes <<'END'
+unsure modes/1.json: keys unread
+fixed modes/2.json
+unsure modes/3.json: keys unread
+unsure modes/4.json: keys unread
+fixed modes/5.json
+fixed modes/6.json
+fixed modes/7.json
+7 cases: 3 unsure, 4 fixed
+END
+
 # None of these waits for its time to start.
 started=$(date +%s)
-write_case read/1.json "$segfault" shrunk "$(shell 'echo Name; cat >/dev/null'; with patience_ms 60000)" x enter
-write_case read/2.json "$segfault" shrunk "$(shell 'echo Name; exec cat >/dev/null'; with patience_ms 60000)" ^c
+write_case read/1.json "$segfault" shrunk \
+  "$(shell 'echo Name; cat >/dev/null'; with patience_ms 60000)" x enter
+write_case read/2.json "$segfault" shrunk \
+  "$(shell 'echo Name; exec cat >/dev/null'; with patience_ms 60000)" ^c
 write_case read/3.json "$segfault" shrunk "$(shell 'echo Name; cat >/dev/null'; with patience_ms 60000)"
 expect_output 0 "$PROGRAM" check read <<'END'
 fixed read/1.json
