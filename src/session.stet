@@ -1,7 +1,7 @@
 // Runs one sequence of keys on a fresh copy of the program.
-import exec
 import io
 import tasks
+import ./discipline
 import ./fixture { Fixture }
 import ./keys { Key }
 import ./launch { Launch }
@@ -301,14 +301,12 @@ fn Session.press(edit self, key: Key, position: Size) -> Outcome? {
   is_tracked = @terminal.shows_read_of(bytes)
   if not is_tracked and @wait_out_report() is some(end) { return end }
   modes = @terminal.modes()
-
-  // The terminal would hold back all output, which looks like a freeze but isn't the program's.
-  if key is :ctrl('s') and modes.has(:ixon) {
+  if discipline.stops_output(key, modes) {
     @terminal.receipt.note_lost()
     return none
   }
 
-  to_read = bytes_passed_on(bytes, modes)
+  to_read = discipline.bytes_passed_on(bytes, modes)
   var pause = @launch.pause()
   if to_read == 0 { pause = max(pause, delivery_pause) }
   if key is :special(:escape) { pause = max(pause, escape_pause) }
@@ -316,19 +314,6 @@ fn Session.press(edit self, key: Key, position: Size) -> Outcome? {
   @terminal.send(bytes, position, is_paste: key is :paste(_))
   if not is_tracked { @terminal.assume_read() }
   @settle(Wait { awaited, sent: bytes.size, to_read, pause })
-}
-
-// Returns how many of a key's bytes the program can be expected to read.
-fn bytes_passed_on(bytes: [u8], modes: exec.TerminalModes) -> Size {
-  if modes.has(:icanon) {
-    return if bytes.has('\r') or bytes.has('\n') { 1 } else { 0 }
-  }
-
-  [byte] = bytes else return bytes.size
-  signals = [modes.character(:intr), modes.character(:quit), modes.character(:susp)]
-  is_signal = modes.has(:isig) and signals.has(byte)
-  is_flow_control = modes.has(:ixon) and byte == modes.character(:start)
-  if is_signal or is_flow_control { 0 } else { 1 }
 }
 
 // A program that keeps reading some file seems to take each key, so at the end, look.

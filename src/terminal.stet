@@ -8,6 +8,7 @@ import system { FileTime }
 import tasks
 import unix
 import extra/tui
+import ./discipline
 import ./job { Job, Order }
 import ./launch { Launch }
 import ./outcomes { Ending }
@@ -113,13 +114,9 @@ pub fn Terminal.modes(self) -> exec.TerminalModes {
   }
 }
 
-// Returns whether it will show if the program reads these bytes. Ctrl-C, Ctrl-\ and Ctrl-Z may act
-// without being read, and in line mode so does Ctrl-D.
+// Returns whether it will show if the program reads these bytes.
 pub fn Terminal.shows_read_of(self, bytes: [u8]) -> Bool {
-  modes = @modes()
-  signals = [modes.character(:intr), modes.character(:quit), modes.character(:susp)]
-  ends_input = modes.has(:icanon) and bytes.has(modes.character(:eof))
-  @shows_reads and not ends_input and not signals.any(signal => bytes.has(signal))
+  not discipline.may_act_unread(bytes, @modes()) and @shows_reads
 }
 
 // Sends the bytes of the key at this position. They go in one write, unless they're more than the
@@ -137,7 +134,7 @@ pub fn Terminal.send(edit self, bytes: [u8], position: Size, is_paste: Bool) {
 fn Terminal.start_receipt(edit self, bytes: [u8]) {
   modes = @modes()
   is_line_mode = modes.has(:icanon)
-  if acts_on(bytes, modes) {
+  if discipline.is_consumed(bytes, modes) {
     @receipt.note_lost()
   } else {
     may_be_behind = @has_backlog or @transcript.has_unread_key()
@@ -146,19 +143,6 @@ fn Terminal.start_receipt(edit self, bytes: [u8]) {
   }
 
   @has_open_line = is_line_mode and bytes.last() is not some('\r' | '\n')
-}
-
-// Returns whether the terminal takes this key for itself, to edit a line or to let output go on.
-fn acts_on(bytes: [u8], modes: exec.TerminalModes) -> Bool {
-  [byte] = bytes else return false
-  edits: List<exec.ControlCharacter> = if modes.has(:iexten) {
-    [:erase, :kill, :werase, :lnext, :rprnt]
-  } else {
-    [:erase, :kill]
-  }
-
-  (modes.has(:icanon) and edits.any(which => modes.character(which) == byte))
-    or (modes.has(:ixon) and modes.character(:start) == byte)
 }
 
 fn Terminal.mark_unread(self) {
