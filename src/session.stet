@@ -1,7 +1,6 @@
 // Runs one sequence of keys on a fresh copy of the program.
 import io
 import tasks
-import ./discipline
 import ./fixture { Fixture }
 import ./keys { Key }
 import ./launch { Launch }
@@ -96,7 +95,7 @@ spec fn follows_rules(outcome: Outcome?) -> Bool {
 
 // Whether the program was found to be running this long after it was last seen to read a key.
 spec fn Session.has_outlasted(self, linger: Duration) -> Bool {
-  @alive_at >= @terminal.read_at + linger
+  @alive_at >= @terminal.reading.read_at + linger
 }
 
 pub fn run(launch: Launch, files: Fixture, sequence: [Key], pace: Pace) -> Run {
@@ -189,7 +188,7 @@ fn Session.play(edit self, sequence: [Key], pace: Pace) -> (Outcome, Size) {
   @note_layout(0)
   for index, key in sequence {
     printed = @terminal.bytes_printed
-    if @press(key, index + 1) is some(end) { return (end, @terminal.transcript.keys_sent) }
+    if @press(key, index + 1) is some(end) { return (end, @terminal.reading.transcript.keys_sent) }
     if @terminal.bytes_printed > printed { @note_layout(index + 1) }
   }
 
@@ -206,7 +205,7 @@ fn Session.wait_for_start(edit self) -> Outcome? {
   claim if succeeds { follows_rules(result) }
 
   limit = @starting_until else return none
-  if @terminal.receipt.seems_read() { return none }
+  if @terminal.reading.receipt.seems_read() { return none }
   while @starting_until is not none {
     if @alive_at > limit + @launch.patience() { return none }
     if @wait_until(@alive_at) is some(end) { return end }
@@ -217,7 +216,7 @@ fn Session.wait_for_start(edit self) -> Outcome? {
 }
 
 fn Session.note_start(edit self, is_line_mode: Bool) {
-  if not is_line_mode or @terminal.reads_seen > 0 { @starting_until = none }
+  if not is_line_mode or @terminal.reading.reads_seen > 0 { @starting_until = none }
 }
 
 // Watches for what's left of the linger, once the terminal has no keys for the program to read.
@@ -230,7 +229,7 @@ fn Session.linger(edit self) -> Outcome? {
   start = if linger > last_pause { Clock.monotonic() } else { MonotonicTime.distant_past() }
   loop {
     // A line that wasn't ended can still be read, if the program leaves line mode.
-    deadline = max(start, @terminal.read_at) + linger
+    deadline = max(start, @terminal.reading.read_at) + linger
     if @alive_at >= deadline { return none }
     if @wait_until(deadline) is some(end) { return end }
     if @settle(Wait { awaited: :nothing, pause: 0s }) is some(end) { return end }
@@ -263,7 +262,7 @@ fn Session.wait_out_report(edit self) -> Outcome? {
 
   patience = @launch.patience()
   latest = Clock.monotonic() + patience
-  while @terminal.transcript.recent_report(@alive_at) is some(report)
+  while @terminal.reading.transcript.recent_report(@alive_at) is some(report)
       and report.printed_at <= latest {
     if @wait_until(report.printed_at + patience) is some(end) { return end }
   }
@@ -300,19 +299,13 @@ fn Session.press(edit self, key: Key, position: Size) -> Outcome? {
   // A key that can't be seen to be read has to count as read, and might cut a crash short.
   is_tracked = @terminal.shows_read_of(bytes)
   if not is_tracked and @wait_out_report() is some(end) { return end }
-  modes = @terminal.modes()
-  if discipline.stops_output(key, modes) {
-    @terminal.receipt.note_lost()
-    return none
-  }
+  delivery = @terminal.send(key, bytes, position, is_tracked) else return none
 
-  to_read = discipline.bytes_passed_on(bytes, modes)
+  to_read = delivery.to_read
   var pause = @launch.pause()
   if to_read == 0 { pause = max(pause, delivery_pause) }
   if key is :special(:escape) { pause = max(pause, escape_pause) }
-  awaited: Awaited = if modes.has(:icanon) and to_read == 0 { :nothing } else { :key }
-  @terminal.send(bytes, position, is_paste: key is :paste(_))
-  if not is_tracked { @terminal.assume_read() }
+  awaited: Awaited = if delivery.is_line_mode and to_read == 0 { :nothing } else { :key }
   @settle(Wait { awaited, sent: bytes.size, to_read, pause })
 }
 
@@ -365,7 +358,7 @@ fn Session.watch(edit self, wait: Wait) -> Watched {
   }
 
   started = Clock.monotonic()
-  reads_before = @terminal.reads_seen
+  reads_before = @terminal.reading.reads_seen
   var read_goal = @bytes_read + wait.to_read, replies = @terminal.reply_bytes
   var printed = @terminal.bytes_printed, last_output = started, last_rest = started
   var patience_from = started + wait.pause
@@ -405,7 +398,7 @@ fn Session.watch(edit self, wait: Wait) -> Watched {
       has_read_enough: activity.bytes_read >= read_goal,
     }
 
-    if is_at_rest and look.waited >= pacing.glance { @terminal.transcript.note_asleep() }
+    if is_at_rest and look.waited >= pacing.glance { @terminal.note_asleep() }
 
     if pacing.may_have_dropped_key(look) and not has_checked_input {
       has_checked_input = true
@@ -424,7 +417,7 @@ fn Session.watch(edit self, wait: Wait) -> Watched {
       return :overdue(Overdue {
         sent: wait.sent,
         unread: @terminal.count_unread(),
-        has_read_some: @terminal.reads_seen > reads_before,
+        has_read_some: @terminal.reading.reads_seen > reads_before,
         was_busy: busy_looks * 2 > looks,
         is_drawing: look.quiet_for < patience / 2,
         has_rested,
@@ -439,8 +432,7 @@ fn Session.sample(edit self) -> (processes.Activity, Bool) {
   @terminal.exchange()
   activity = processes.sample(@terminal.job.pid)
   @bytes_read = activity.bytes_read
-  @terminal.check_reading()
-  @terminal.receipt.note_count(activity.bytes_read)
+  @terminal.note_count(activity.bytes_read)
   if activity.is_suspended and not activity.has_stop_due { @terminal.job.resume() }
   if activity.is_busy or activity.is_suspended { return (activity, false) }
 
@@ -487,7 +479,7 @@ fn Session.verdict(edit self) -> Outcome? {
     return none
   }
 
-  @final_report = @terminal.transcript.final_report(@alive_at)
+  @final_report = @terminal.reading.transcript.final_report(@alive_at)
 
   // Each copy has its own folder, which mustn't make its failure one of a kind. If its path has a
   // space in it, the report's place may have only the end of that path.

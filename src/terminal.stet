@@ -10,11 +10,11 @@ import unix
 import extra/tui
 import ./discipline
 import ./job { Job, Order }
+import ./keys { Key }
 import ./launch { Launch }
 import ./outcomes { Ending }
 import ./processes
-import ./receipts { Receipt }
-import ./transcript { Transcript }
+import ./reading { Reading, Sent }
 import ./variables
 
 const chunk_bytes = 4096
@@ -28,12 +28,8 @@ const unread_mark = FileTime.from_seconds(0)
 
 // - `unsent`: input that the terminal has had no room for yet.
 // - `late_replies`: the answers to its queries that were sent after the last key.
-// - `has_backlog`: keys may be waiting even after a read, as those of a paste may.
-// - `has_open_line`: the last key was sent in line mode, and didn't end its line.
 // - `shows_reads`: whether its access time can be relied on.
 // - `bytes_printed`, `reply_bytes`: totals of its output, and of the answers to its queries.
-// - `reads_seen`: how many looks have found that it had read more of its keys.
-// - `read_at`: when the last of those looks was.
 pub type Terminal {
   pub readonly job: Job,
   master: net.ConnId,
@@ -41,16 +37,14 @@ pub type Terminal {
   shows_reads: Bool,
   unsent: List<u8> = [],
   late_replies: List<u8> = [],
-  has_backlog: Bool = false,
-  has_open_line: Bool = false,
   pub readonly screen: tui.Pane,
-  pub transcript: Transcript,
-  pub receipt: Receipt = Receipt.new(),
+  pub readonly reading: Reading,
   pub readonly bytes_printed: Int = 0,
   pub readonly reply_bytes: Int = 0,
-  pub readonly reads_seen: Int = 0,
-  pub readonly read_at: MonotonicTime = MonotonicTime.distant_past(),
 }
+
+// What became of a key that was sent. `to_read` is how many bytes the program should get.
+pub data Delivery { to_read: Size, is_line_mode: Bool }
 
 fn start_options(launch: Launch, scratch: Path) -> exec.Start {
   exec.Start {
@@ -95,7 +89,7 @@ pub fn Terminal.start(launch: Launch, scratch: Path, home: Str) -> Terminal {
     device,
     shows_reads,
     screen,
-    transcript: Transcript.new(launch.patience()),
+    reading: Reading.new(launch.patience()),
   }
 }
 
@@ -119,57 +113,67 @@ pub fn Terminal.shows_read_of(self, bytes: [u8]) -> Bool {
   not discipline.may_act_unread(bytes, @modes()) and @shows_reads
 }
 
-// Sends the bytes of the key at this position. They go in one write, unless they're more than the
-// terminal holds.
-pub fn Terminal.send(edit self, bytes: [u8], position: Size, is_paste: Bool) {
-  @start_receipt(bytes)
-  if is_paste or @transcript.has_unread_key() { @has_backlog = true }
-  if not @transcript.has_unread_key() { @mark_unread() }
-  @transcript.note_sent(position, Clock.monotonic())
+// Sends the bytes of the key at this position, or returns none if it's held back. They go in one
+// write, unless they're more than the terminal holds. A key that isn't tracked counts as read.
+pub fn Terminal.send(
+  edit self,
+  key: Key,
+  bytes: [u8],
+  position: Size,
+  is_tracked: Bool,
+) -> Delivery? {
+  modes = @modes()
+  if discipline.stops_output(key, modes) {
+    @reading.note_lost()
+    return none
+  }
+
+  is_line_mode = modes.has(:icanon)
+  is_consumed = discipline.is_consumed(bytes, modes)
+  is_worth_a_peek =
+    @reading.expects_read() and not is_consumed and not @reading.is_in_open_line(is_line_mode)
+  sent = Sent {
+    position,
+    bytes,
+    is_paste: key is :paste(_),
+    is_line_mode,
+    is_consumed,
+    has_input_ahead: is_worth_a_peek and @has_input(),
+  }
+
+  if not @reading.transcript.has_unread_key() { @mark_unread() }
+  @reading.note_sent(sent, Clock.monotonic())
   @late_replies.clear()
   @unsent.extend(bytes)
   @write_unsent()
-}
-
-fn Terminal.start_receipt(edit self, bytes: [u8]) {
-  modes = @modes()
-  is_line_mode = modes.has(:icanon)
-  if discipline.is_consumed(bytes, modes) {
-    @receipt.note_lost()
-  } else {
-    may_be_behind = @has_backlog or @transcript.has_unread_key()
-    is_behind = (is_line_mode and @has_open_line) or (may_be_behind and @has_input())
-    @receipt.note_sent(bytes.size, is_behind, is_line_mode)
-  }
-
-  @has_open_line = is_line_mode and bytes.last() is not some('\r' | '\n')
+  if not is_tracked { @reading.assume_read() }
+  Delivery { to_read: discipline.bytes_passed_on(bytes, modes), is_line_mode }
 }
 
 fn Terminal.mark_unread(self) {
   if @device is some(device) { file_details.set_times(device, unread_mark, unread_mark) }
 }
 
-// Takes the key that was just sent as read.
-pub fn Terminal.assume_read(edit self) {
-  @transcript.note_read()
-  @receipt.note_assumed()
-}
-
-// Tells the transcript and the receipt whether the program has read its keys yet.
-pub fn Terminal.check_reading(edit self) {
-  if not (@transcript.has_unread_key() or @has_backlog) { return }
+// Looks at the terminal's access time, to see whether the program has read its keys yet.
+fn Terminal.check_reading(edit self) {
+  if not @reading.expects_read() { return }
   device = @device else return
   details = file_details.metadata(device, false) else fail error.other("a terminal has vanished")
   if details.accessed != unread_mark {
-    @transcript.note_read()
-    @receipt.note_read()
-    @reads_seen += 1
-    @read_at = Clock.monotonic()
-    if @has_backlog { @mark_unread() }
+    @reading.note_read(Clock.monotonic())
+    if @reading.has_backlog { @mark_unread() }
   }
 
-  @transcript.note_unread(Clock.monotonic())
+  @reading.note_look(Clock.monotonic())
 }
+
+// Notes the reads that have been made. `bytes_read` is a count from /proc that was just taken.
+pub fn Terminal.note_count(edit self, bytes_read: Size) {
+  @check_reading()
+  @reading.note_count(bytes_read)
+}
+
+pub fn Terminal.note_asleep(edit self) { @reading.note_asleep() }
 
 fn Terminal.write_unsent(edit self) {
   if @unsent.is_empty() { return }
@@ -180,22 +184,21 @@ fn Terminal.write_unsent(edit self) {
 
 fn Terminal.show(edit self, output: [u8]) {
   replies = @screen.push(output)
-  @transcript.note_output(output, Clock.monotonic())
-  if not replies.is_empty() { @check_not_lost() }
+  @reading.note_output(output, Clock.monotonic())
+  @bytes_printed += output.size
+  if replies.is_empty() { return }
+  @check_not_lost()
   @unsent.extend(replies)
   @late_replies.extend(replies)
   @reply_bytes += replies.size
-  @bytes_printed += output.size
-
-  // Reading the answer to a query would look like reading on.
-  if not replies.is_empty() { @has_backlog = false }
+  @reading.note_reply()
 }
 
 // If the key has been thrown away, reading the answer to a query would pass for reading it.
 fn Terminal.check_not_lost(edit self) {
-  if @receipt.fate is not :waiting or @modes().has(:icanon) or @has_input() { return }
+  if @reading.receipt.fate is not :waiting or @modes().has(:icanon) or @has_input() { return }
   @check_reading()
-  if @receipt.fate is :waiting { @receipt.note_lost() }
+  if @reading.receipt.fate is :waiting { @reading.note_lost() }
 }
 
 // Shows the output that has arrived, and sends the input that's waiting. It doesn't wait.
@@ -245,8 +248,8 @@ fn Terminal.has_input(self) -> Bool {
 
 // Returns whether the program read the key that was sent last. Call it once the program is gone.
 pub fn Terminal.has_read_last_key(edit self) -> Bool {
-  if @receipt.fate is :assumed { return true }
-  if not @receipt.seems_read() { return false }
+  if @reading.receipt.fate is :assumed { return true }
+  if not @reading.receipt.seems_read() { return false }
 
   // Out of line mode, an unended line shows too.
   var modes = @modes()
@@ -268,11 +271,11 @@ fn open_input(device: Path) -> net.Conn {
 // Lines can't be sent again. They'd land behind the one that's being typed, and lose any Ctrl-D.
 fn Terminal.peek_at_lines(edit self, side: net.Conn) -> Size {
   // Answers that were waiting when line mode began count as a line.
-  if not @late_replies.is_empty() and not @transcript.has_unread_key() { return 0 }
+  if not @late_replies.is_empty() and not @reading.transcript.has_unread_key() { return 0 }
   if Net.peek(side) is not :has_input { return 0 }
 
   // With no count, only its reads can show that it's getting through them.
-  @has_backlog = true
+  @reading.note_backlog()
   @mark_unread()
   1
 }
@@ -301,6 +304,6 @@ pub fn Terminal.ending(edit self) -> Ending? {
   @exchange()
   @check_reading()
   end = @job.wait_for_end()
-  @receipt.note_last_count(end.bytes_read)
+  @reading.note_last_count(end.bytes_read)
   end.ending
 }
