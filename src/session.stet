@@ -123,7 +123,9 @@ pub fn run(launch: Launch, files: Fixture, sequence: [Key], pace: Pace) -> Run {
   }
 
   // The last key is said to have been read only if the terminal found that it was.
-  claim if succeeds and result.has_read_last_key { last Terminal.has_read_last_key returned true }
+  claim if succeeds and result.has_read_last_key {
+    last Terminal.end_line_mode_and_confirm_last_key returned true
+  }
 
   claim never uses outcomes.judge except [Session.verdict]
   claim before Terminal.start(started, _, _) { started.env == launch.env }
@@ -150,7 +152,8 @@ pub fn run(launch: Launch, files: Fixture, sequence: [Key], pace: Pace) -> Run {
     // It mustn't write to a folder that's being removed.
     session.terminal.job.kill()
     last_screen = session.terminal.screen.frame(0).text()
-    has_read_last_key = keys_sent == sequence.size and session.terminal.has_read_last_key()
+    has_read_last_key =
+      keys_sent == sequence.size and session.terminal.end_line_mode_and_confirm_last_key()
     var ran = Run {
       outcome,
       keys_sent,
@@ -313,11 +316,11 @@ fn Session.press(edit self, key: Key, position: Size) -> Outcome? {
 fn Session.check_all_read(edit self) -> Outcome? {
   claim if succeeds { follows_rules(result) }
 
-  var unread = @terminal.count_unread()
+  var unread = @terminal.drain_and_count_keys()
   if unread == 0 { return none }
   while unread > 0 {
     if @settle(waiting_out(unread)) is some(end) { return end }
-    unread = @terminal.count_unread()
+    unread = @terminal.drain_and_count_keys()
   }
 
   @settle(after_last_key)
@@ -402,7 +405,7 @@ fn Session.watch(edit self, wait: Wait) -> Watched {
 
     if pacing.may_have_dropped_key(look) and not has_checked_input {
       has_checked_input = true
-      if not @terminal.has_unread() { read_goal = 0 }
+      if not @terminal.peek_or_drain_for_keys() { read_goal = 0 }
     }
 
     if look.waited >= wait.pause and pacing.is_ready(wait.awaited, @habit, look) {
@@ -416,7 +419,7 @@ fn Session.watch(edit self, wait: Wait) -> Watched {
     if now - patience_from >= patience and (is_at_rest or not has_rested) {
       return :overdue(Overdue {
         sent: wait.sent,
-        unread: @terminal.count_unread(),
+        unread: @terminal.drain_and_count_keys(),
         has_read_some: @terminal.reading.reads_seen > reads_before,
         was_busy: busy_looks * 2 > looks,
         is_drawing: look.quiet_for < patience / 2,

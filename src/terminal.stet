@@ -138,7 +138,7 @@ pub fn Terminal.send(
     is_paste: key is :paste(_),
     is_line_mode,
     is_consumed,
-    has_input_ahead: is_worth_a_peek and @has_input(),
+    has_input_ahead: is_worth_a_peek and @peek_for_input(),
   }
 
   if not @reading.transcript.has_unread_key() { @mark_unread() }
@@ -196,7 +196,7 @@ fn Terminal.show(edit self, output: [u8]) {
 
 // If the key has been thrown away, reading the answer to a query would pass for reading it.
 fn Terminal.check_not_lost(edit self) {
-  if @reading.receipt.fate is not :waiting or @modes().has(:icanon) or @has_input() { return }
+  if @reading.receipt.fate is not :waiting or @modes().has(:icanon) or @peek_for_input() { return }
   @check_reading()
   if @reading.receipt.fate is :waiting { @reading.note_lost() }
 }
@@ -223,31 +223,36 @@ pub fn Terminal.wait_for_output(edit self, limit: Duration) {
   }
 }
 
-// Returns how much the program has left to read, up to the end of its last key. In line mode that's
-// 1 for any number of lines. Call it only when the program has had time to finish, since one that's
-// in the middle of a key might miss the rest meanwhile.
-pub fn Terminal.count_unread(edit self) -> Size {
+// The next four functions ask what the program has left to read, from the gentlest to the roughest.
+// A peek changes nothing. A drain takes the input out and sends it again, so a program that's in
+// the middle of a key might miss the rest meanwhile.
+
+// Returns whether the program has anything to read, which an unended line isn't.
+fn Terminal.peek_for_input(self) -> Bool {
+  side = open_input(@device else return false)
+  not @unsent.is_empty() or Net.peek(side) is :has_input
+}
+
+// Returns whether the program has any of its keys left to read. It only drains if keys have to be
+// told from the answers to its queries.
+pub fn Terminal.peek_or_drain_for_keys(edit self) -> Bool {
+  if @modes().has(:icanon) or not @late_replies.is_empty() { return @drain_and_count_keys() > 0 }
+  @check_reading()
+  @peek_for_input()
+}
+
+// Returns how much the program has left to read, up to the end of its last key. Call it only when
+// the program has had time to finish. In line mode it only peeks, and gives 1 for any number of
+// lines.
+pub fn Terminal.drain_and_count_keys(edit self) -> Size {
   side = open_input(@device else return 0)
   @check_reading()
   if @modes().has(:icanon) { @peek_at_lines(side) } else { @read_and_resend(side) }
 }
 
-// Returns whether the program has any of its keys left to read. It may be in the middle of one, so
-// its input is only taken out if keys have to be told from the answers to its queries.
-pub fn Terminal.has_unread(edit self) -> Bool {
-  if @modes().has(:icanon) or not @late_replies.is_empty() { return @count_unread() > 0 }
-  @check_reading()
-  @has_input()
-}
-
-// Returns whether the program has anything to read, which an unended line isn't.
-fn Terminal.has_input(self) -> Bool {
-  side = open_input(@device else return false)
-  not @unsent.is_empty() or Net.peek(side) is :has_input
-}
-
-// Returns whether the program read the key that was sent last. Call it once the program is gone.
-pub fn Terminal.has_read_last_key(edit self) -> Bool {
+// Returns whether the program read the key that was sent last. It may change the terminal's modes
+// and drain it, so call it only once the program is gone.
+pub fn Terminal.end_line_mode_and_confirm_last_key(edit self) -> Bool {
   if @reading.receipt.fate is :assumed { return true }
   if not @reading.receipt.seems_read() { return false }
 
@@ -258,7 +263,7 @@ pub fn Terminal.has_read_last_key(edit self) -> Bool {
     fail error.other("can't set a terminal's modes: {reason}")
   }
 
-  @count_unread() == 0
+  @drain_and_count_keys() == 0
 }
 
 fn open_input(device: Path) -> net.Conn {
