@@ -6,10 +6,12 @@ import ./keys { Key }
 import ./launch { Launch }
 import ./layout { Shape }
 import ./outcomes { Outcome }
-import ./pacing { Awaited, Habit, Look, Overdue }
-import ./processes
+import ./pacing { Awaited, Habit, Overdue }
+import ./processes { Activity }
+import ./startup { Startup }
 import ./terminal { Terminal }
 import ./transcript { Report, Transcript }
+import ./watch { Wait, Watch }
 
 // A program waits a moment after Esc, to see whether it begins a longer key.
 const escape_pause = 60ms
@@ -22,11 +24,9 @@ const delivery_pause = 2ms
 // This is the shortest linger, and it passes before any keys that are left are counted.
 const last_pause = 40ms
 
-// The longest time between two looks at the program.
+// The shortest and longest times between two looks at the program.
+const min_nap = 100us
 const max_nap = 5ms
-
-// A program has this many times the patience to leave line mode or read a key.
-const start_factor = 5
 
 // - `keys_sent`: fewer than were given, if the run ended early. If it ended with a crash report,
 //   those that were sent after the report are left out.
@@ -52,7 +52,6 @@ pub fn Run.describe_count(self) -> Text { @keys_taken().with_noun("key", "keys")
 // - `thorough`: it gives the program the rest of its time to start.
 pub type Pace = quick | thorough
 
-// - `starting_until`: when its patience begins at the latest. It's none once it has started.
 // - `alive_at`: when the program was last known to be running.
 // - `final_report`: the crash report that it ended with.
 type Session {
@@ -61,16 +60,11 @@ type Session {
   scratch_name: Text,
   terminal: Terminal,
   habit: Habit = :unknown,
-  bytes_read: Int = 0,
-  starting_until: MonotonicTime?,
+  startup: Startup,
   alive_at: MonotonicTime,
   final_report: Report? = none,
   sightings: Map<Shape, Size> = Map(),
 }
-
-// - `sent`: the bytes that were sent, and `to_read`: how many of them the program should get.
-// - `pause`: the least time to wait, which the patience is added to.
-data Wait { awaited: Awaited, sent: Size = 0, to_read: Size = 0, pause: Duration }
 
 const after_last_key = Wait { awaited: :nothing, pause: last_pause }
 
@@ -136,15 +130,8 @@ pub fn run(launch: Launch, files: Fixture, sequence: [Key], pace: Pace) -> Run {
     scratch_name = scratch_path.cut_last('/').1 else panic("a real path is absolute")
     terminal = Terminal.start(launch, scratch, home: scratch_path)
     now = Clock.monotonic()
-    starting_until = now + launch.pause() + launch.patience() * (start_factor - 1)
-    var session = Session {
-      launch,
-      scratch_path,
-      scratch_name,
-      terminal,
-      starting_until,
-      alive_at: now,
-    }
+    startup = Startup(now + launch.pause(), launch.patience())
+    var session = Session { launch, scratch_path, scratch_name, terminal, startup, alive_at: now }
 
     (seeming, keys_sent) = session.play(sequence, pace)
     outcome = session.confirm(seeming)
@@ -207,19 +194,18 @@ fn Session.play(edit self, sequence: [Key], pace: Pace) -> (Outcome, Size) {
 fn Session.wait_for_start(edit self) -> Outcome? {
   claim if succeeds { follows_rules(result) }
 
-  limit = @starting_until else return none
-  if @terminal.reading.receipt.seems_read() { return none }
-  while @starting_until is not none {
-    if @alive_at > limit + @launch.patience() { return none }
+  if @startup.has_started or @terminal.reading.receipt.seems_read() { return none }
+  while not @startup.has_started {
+    if @alive_at > @startup.deadline { return none }
     if @wait_until(@alive_at) is some(end) { return end }
-    @note_start(is_line_mode: @terminal.modes().has(:icanon))
+    @note_start(@terminal.is_line_mode())
   }
 
   @settle(after_last_key) else @check_all_read()
 }
 
 fn Session.note_start(edit self, is_line_mode: Bool) {
-  if not is_line_mode or @terminal.reading.reads_seen > 0 { @starting_until = none }
+  @startup.note_look(is_line_mode, has_read_key: @terminal.reading.reads_seen > 0)
 }
 
 // Watches for what's left of the linger, once the terminal has no keys for the program to read.
@@ -235,7 +221,7 @@ fn Session.linger(edit self) -> Outcome? {
     deadline = max(start, @terminal.reading.read_at) + linger
     if @alive_at >= deadline { return none }
     if @wait_until(deadline) is some(end) { return end }
-    if @settle(Wait { awaited: :nothing, pause: 0s }) is some(end) { return end }
+    if @settle(Wait { awaited: :nothing }) is some(end) { return end }
   }
 }
 
@@ -278,10 +264,8 @@ fn Session.wait_until(edit self, deadline: MonotonicTime) -> Outcome? {
   claim if succeeds { follows_rules(result) }
 
   while @alive_at <= deadline {
-    @terminal.wait_for_output(max_nap)
-    if tasks.is_canceled() { return :interrupted }
-    if @verdict() is some(outcome) { return outcome }
-    _ = @sample()
+    if @nap(max_nap) is some(end) { return end }
+    @resume_if_suspended(@terminal.sample().activity)
   }
 
   none
@@ -328,7 +312,7 @@ fn Session.check_all_read(edit self) -> Outcome? {
 
 // Returns a wait that no count from /proc can end, so that it lasts for all of the patience.
 fn waiting_out(unread: Size) -> Wait {
-  Wait { awaited: :key, sent: unread, to_read: Size.largest(), pause: 0s }
+  Wait { awaited: :key, sent: unread, to_read: Size.largest() }
 }
 
 // Watches the program until it's ready for a key, and then returns none, or until the run is over.
@@ -349,7 +333,7 @@ fn Session.settle(edit self, first: Wait) -> Outcome? {
       return none
     }
 
-    wait = Wait { awaited: :key, sent: overdue.unread, to_read: overdue.unread, pause: 0s }
+    wait = Wait { awaited: :key, sent: overdue.unread, to_read: overdue.unread }
   }
 }
 
@@ -360,89 +344,42 @@ fn Session.watch(edit self, wait: Wait) -> Watched {
     follows_rules(if result is :ended(outcome) { outcome } else { none })
   }
 
-  started = Clock.monotonic()
-  reads_before = @terminal.reading.reads_seen
-  var read_goal = @bytes_read + wait.to_read, replies = @terminal.reply_bytes
-  var printed = @terminal.bytes_printed, last_output = started, last_rest = started
-  var patience_from = started + wait.pause
-  var looks = 0, busy_looks = 0, nap = 100us, has_checked_input = false
+  var watch = Watch(wait, @launch.patience(), @terminal.totals(), Clock.monotonic()), nap = min_nap
   loop {
-    @terminal.wait_for_output(nap)
+    if @nap(nap) is some(end) { return :ended(end) }
     nap = min(nap * 2, max_nap)
-    if tasks.is_canceled() { return :ended(:interrupted) }
-    if @verdict() is some(outcome) { return :ended(outcome) }
-
-    (activity, is_at_rest) = @sample()
+    sample = @terminal.sample()
+    @resume_if_suspended(sample.activity)
     now = Clock.monotonic()
-    has_new_output = @terminal.bytes_printed > printed
-    if has_new_output { last_output = now }
-    if is_at_rest { last_rest = now }
-    printed = @terminal.bytes_printed
+    look = watch.add(sample, @terminal.is_line_mode(), now)
 
-    // A program that floods its terminal is mostly asleep, waiting for room to write.
-    looks += 1
-    if activity.is_busy or has_new_output { busy_looks += 1 }
-
-    // The answers to its queries are input too.
-    is_line_mode = @terminal.modes().has(:icanon)
-    if not is_line_mode { read_goal += @terminal.reply_bytes - replies }
-    replies = @terminal.reply_bytes
-
-    // Keys may be sent before it has started, since a banner looks like a prompt.
-    @note_start(is_line_mode)
-    if @starting_until is some(limit) { patience_from = max(patience_from, min(now, limit)) }
-    look = Look {
-      waited: now - started,
-      quiet_for: now - last_output,
-      has_printed: printed > 0,
-      is_line_mode,
-      is_at_rest,
-      is_reading_terminal: activity.is_reading_terminal,
-      has_read_enough: activity.bytes_read >= read_goal,
-    }
-
-    if is_at_rest and look.waited >= pacing.glance { @terminal.note_asleep() }
-
-    if pacing.may_have_dropped_key(look) and not has_checked_input {
-      has_checked_input = true
-      if not @terminal.peek_or_drain_for_keys() { read_goal = 0 }
-    }
+    @note_start(look.is_line_mode)
+    if @startup.delays_patience_to(now) is some(moment) { watch.delay_patience(moment) }
+    if look.is_at_rest and look.waited >= pacing.glance { @terminal.note_asleep() }
+    if watch.should_check_input(look) { watch.note_input(@terminal.peek_or_drain_for_keys()) }
 
     if look.waited >= wait.pause and pacing.is_ready(wait.awaited, @habit, look) {
       if look.is_at_rest { @habit = :rests }
       return :ready
     }
 
-    // Work that began partway through the wait gets a whole patience too.
-    patience = @launch.patience()
-    has_rested = now - last_rest < patience
-    if now - patience_from >= patience and (is_at_rest or not has_rested) {
-      return :overdue(Overdue {
-        sent: wait.sent,
-        unread: @terminal.drain_and_count_keys(),
-        has_read_some: @terminal.reading.reads_seen > reads_before,
-        was_busy: busy_looks * 2 > looks,
-        is_drawing: look.quiet_for < patience / 2,
-        has_rested,
-      })
+    if watch.is_overdue(look, now) {
+      unread = @terminal.drain_and_count_keys()
+      return :overdue(watch.overdue(unread, @terminal.reading.reads_seen, now))
     }
   }
 }
 
-// Returns what the program is doing, and whether it's at rest: all of its threads are asleep, and
-// all that they printed has been shown. If it's suspended, it's continued.
-fn Session.sample(edit self) -> (processes.Activity, Bool) {
-  @terminal.exchange()
-  activity = processes.sample(@terminal.job.pid)
-  @bytes_read = activity.bytes_read
-  @terminal.note_count(activity.bytes_read)
-  if activity.is_suspended and not activity.has_stop_due { @terminal.job.resume() }
-  if activity.is_busy or activity.is_suspended { return (activity, false) }
+// Waits for up to `limit`, and less if there's output. Returns none if the run goes on.
+fn Session.nap(edit self, limit: Duration) -> Outcome? {
+  claim if succeeds { follows_rules(result) }
 
-  // One thread may have woken another as they were looked at, so look again.
-  printed = @terminal.bytes_printed
-  @terminal.exchange()
-  (activity, @terminal.bytes_printed == printed and processes.sample(@terminal.job.pid) == activity)
+  @terminal.wait_for_output(limit)
+  if tasks.is_canceled() { :interrupted } else { @verdict() }
+}
+
+fn Session.resume_if_suspended(self, activity: Activity) {
+  if activity.is_suspended and not activity.has_stop_due { @terminal.job.resume() }
 }
 
 // Returns none while the program is running.

@@ -16,6 +16,7 @@ import ./outcomes { Ending }
 import ./processes
 import ./reading { Reading, Sent }
 import ./variables
+import ./watch { Sample, Totals }
 
 const chunk_bytes = 4096
 
@@ -29,7 +30,7 @@ const unread_mark = FileTime.from_seconds(0)
 // - `unsent`: input that the terminal has had no room for yet.
 // - `late_replies`: the answers to its queries that were sent after the last key.
 // - `shows_reads`: whether its access time can be relied on.
-// - `bytes_printed`, `reply_bytes`: totals of its output, and of the answers to its queries.
+// - `bytes_read`, `bytes_printed`, `reply_bytes`: as in `Totals`.
 pub type Terminal {
   pub readonly job: Job,
   master: net.ConnId,
@@ -39,8 +40,9 @@ pub type Terminal {
   late_replies: List<u8> = [],
   pub readonly screen: tui.Pane,
   pub readonly reading: Reading,
+  bytes_read: Int = 0,
   pub readonly bytes_printed: Int = 0,
-  pub readonly reply_bytes: Int = 0,
+  reply_bytes: Int = 0,
 }
 
 // What became of a key that was sent. `to_read` is how many bytes the program should get.
@@ -101,12 +103,14 @@ fn stamps_every_read(release: Str) -> Bool {
 }
 
 // Returns the terminal's settings, as the program has left them.
-pub fn Terminal.modes(self) -> exec.TerminalModes {
+fn Terminal.modes(self) -> exec.TerminalModes {
   match Exec.modes(@master) {
     :ok(modes) => modes
     :failed(reason) => fail error.other("can't read a terminal's modes: {reason}")
   }
 }
+
+pub fn Terminal.is_line_mode(self) -> Bool { @modes().has(:icanon) }
 
 // Returns whether it will show if the program reads these bytes.
 pub fn Terminal.shows_read_of(self, bytes: [u8]) -> Bool {
@@ -167,10 +171,31 @@ fn Terminal.check_reading(edit self) {
   @reading.note_look(Clock.monotonic())
 }
 
-// Notes the reads that have been made. `bytes_read` is a count from /proc that was just taken.
-pub fn Terminal.note_count(edit self, bytes_read: Size) {
+pub fn Terminal.totals(self) -> Totals {
+  Totals {
+    bytes_read: @bytes_read,
+    bytes_printed: @bytes_printed,
+    reply_bytes: @reply_bytes,
+    reads_seen: @reading.reads_seen,
+  }
+}
+
+// Catches up with the program's output and its reads, and returns what it's doing.
+pub fn Terminal.sample(edit self) -> Sample {
+  @exchange()
+  activity = processes.sample(@job.pid)
+  @bytes_read = activity.bytes_read
   @check_reading()
-  @reading.note_count(bytes_read)
+  @reading.note_count(activity.bytes_read)
+  is_at_rest = not activity.is_busy and not activity.is_suspended and @is_unchanged(activity)
+  Sample { activity, is_at_rest, totals: @totals() }
+}
+
+// One thread may have woken another as they were looked at, so this looks again.
+fn Terminal.is_unchanged(edit self, activity: processes.Activity) -> Bool {
+  printed = @bytes_printed
+  @exchange()
+  @bytes_printed == printed and processes.sample(@job.pid) == activity
 }
 
 pub fn Terminal.note_asleep(edit self) { @reading.note_asleep() }
@@ -196,13 +221,13 @@ fn Terminal.show(edit self, output: [u8]) {
 
 // If the key has been thrown away, reading the answer to a query would pass for reading it.
 fn Terminal.check_not_lost(edit self) {
-  if @reading.receipt.fate is not :waiting or @modes().has(:icanon) or @peek_for_input() { return }
+  if @reading.receipt.fate is not :waiting or @is_line_mode() or @peek_for_input() { return }
   @check_reading()
   if @reading.receipt.fate is :waiting { @reading.note_lost() }
 }
 
 // Shows the output that has arrived, and sends the input that's waiting. It doesn't wait.
-pub fn Terminal.exchange(edit self) {
+fn Terminal.exchange(edit self) {
   for _ in 0..max_chunks {
     var output = List<u8>()
     _ = Net.read_some(@master, edit output, chunk_bytes)
@@ -236,7 +261,7 @@ fn Terminal.peek_for_input(self) -> Bool {
 // Returns whether the program has any of its keys left to read. It only drains if keys have to be
 // told from the answers to its queries.
 pub fn Terminal.peek_or_drain_for_keys(edit self) -> Bool {
-  if @modes().has(:icanon) or not @late_replies.is_empty() { return @drain_and_count_keys() > 0 }
+  if @is_line_mode() or not @late_replies.is_empty() { return @drain_and_count_keys() > 0 }
   @check_reading()
   @peek_for_input()
 }
@@ -247,7 +272,7 @@ pub fn Terminal.peek_or_drain_for_keys(edit self) -> Bool {
 pub fn Terminal.drain_and_count_keys(edit self) -> Size {
   side = open_input(@device else return 0)
   @check_reading()
-  if @modes().has(:icanon) { @peek_at_lines(side) } else { @read_and_resend(side) }
+  if @is_line_mode() { @peek_at_lines(side) } else { @read_and_resend(side) }
 }
 
 // Returns whether the program read the key that was sent last. It may change the terminal's modes
