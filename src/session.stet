@@ -1,4 +1,7 @@
-// Runs one sequence of keys on a fresh copy of the program.
+// Runs one sequence of keys on a fresh copy of the program, and judges how it ended. The waits in
+// between are in waits.stet.
+part waits
+
 import io
 import tasks
 import ./fixture { Fixture }
@@ -23,10 +26,6 @@ const delivery_pause = 2ms
 // A program that works on a timer, as many draw their frames, may fail a moment after its last key.
 // This is the shortest linger, and it passes before any keys that are left are counted.
 const last_pause = 40ms
-
-// The shortest and longest times between two looks at the program.
-const min_nap = 100us
-const max_nap = 5ms
 
 // - `keys_sent`: fewer than were given, if the run ended early. If it ended with a crash report,
 //   those that were sent after the report are left out.
@@ -99,7 +98,7 @@ pub fn run(launch: Launch, files: Fixture, sequence: [Key], pace: Pace) -> Run {
   }
 
   claim if succeeds and result.outcome is :survived | :failed(:spinning | :stuck) {
-    Session.wait_out_report returned none
+    Session.wait_for_exit_after_report returned none
   }
 
   // Only a program that has outlasted its linger is said to be still running.
@@ -174,7 +173,10 @@ fn Session.play(edit self, sequence: [Key], pace: Pace) -> (Outcome, Size) {
     }
   }
 
-  if @settle(Wait { awaited: :start, pause: @launch.pause() }) is some(end) { return (end, 0) }
+  if @wait_until_ready(Wait { awaited: :start, pause: @launch.pause() }) is some(end) {
+    return (end, 0)
+  }
+
   @note_layout(0)
   for index, key in sequence {
     printed = @terminal.bytes_printed
@@ -183,52 +185,17 @@ fn Session.play(edit self, sequence: [Key], pace: Pace) -> (Outcome, Size) {
   }
 
   waits_for_start = pace is :thorough and not sequence.is_empty()
-  end = @settle(after_last_key)
-    else @check_all_read()
-    else (if waits_for_start { @wait_for_start() } else { none })
+  end = @wait_until_ready(after_last_key)
+    else @wait_until_all_read()
+    else (if waits_for_start { @wait_until_started() } else { none })
     else @linger()
   (end else :survived, sequence.size)
-}
-
-// While the last key is unread, waits for the program to start, and then for it to read its keys.
-fn Session.wait_for_start(edit self) -> Outcome? {
-  claim if succeeds { follows_rules(result) }
-
-  if @startup.has_started or @terminal.reading.receipt.seems_read() { return none }
-  while not @startup.has_started {
-    if @alive_at > @startup.deadline { return none }
-    if @wait_until(@alive_at) is some(end) { return end }
-    @note_start(@terminal.is_line_mode())
-  }
-
-  @settle(after_last_key) else @check_all_read()
-}
-
-fn Session.note_start(edit self, is_line_mode: Bool) {
-  @startup.note_look(is_line_mode, has_read_key: @terminal.reading.reads_seen > 0)
-}
-
-// Watches for what's left of the linger, once the terminal has no keys for the program to read.
-fn Session.linger(edit self) -> Outcome? {
-  claim if succeeds { follows_rules(result) }
-  claim if succeeds and result is none { @has_outlasted((old self).launch.linger()) }
-
-  // Not every read shows, so a linger that the last pause hasn't covered counts from now.
-  linger = @launch.linger()
-  start = if linger > last_pause { Clock.monotonic() } else { MonotonicTime.distant_past() }
-  loop {
-    // A line that wasn't ended can still be read, if the program leaves line mode.
-    deadline = max(start, @terminal.reading.read_at) + linger
-    if @alive_at >= deadline { return none }
-    if @wait_until(deadline) is some(end) { return end }
-    if @settle(Wait { awaited: :nothing }) is some(end) { return end }
-  }
 }
 
 // A program that seems to be running or frozen may be on its way out after a crash report.
 fn Session.confirm(edit self, seeming: Outcome) -> Outcome {
   claim if succeeds and result is :survived | :failed(:spinning | :stuck) {
-    Session.wait_out_report returned none
+    Session.wait_for_exit_after_report returned none
   }
 
   claim if succeeds {
@@ -238,37 +205,10 @@ fn Session.confirm(edit self, seeming: Outcome) -> Outcome {
   claim if succeeds and seeming is :quit | :failed(:signal(_) | :exit(_)) { result == seeming }
 
   if seeming is :survived | :failed(:spinning | :stuck) {
-    @wait_out_report() else seeming
+    @wait_for_exit_after_report() else seeming
   } else {
     seeming
   }
-}
-
-// Gives the program the rest of its patience to die of a crash report, and of any that it prints in
-// the next patience. Returns none if it's still running, which is at once if there's no report.
-fn Session.wait_out_report(edit self) -> Outcome? {
-  claim if succeeds { follows_rules(result) }
-
-  patience = @launch.patience()
-  latest = Clock.monotonic() + patience
-  while @terminal.reading.transcript.recent_report(@alive_at) is some(report)
-      and report.printed_at <= latest {
-    if @wait_until(report.printed_at + patience) is some(end) { return end }
-  }
-
-  none
-}
-
-// Waits for the program to end. Returns none once it's found to be running after the deadline.
-fn Session.wait_until(edit self, deadline: MonotonicTime) -> Outcome? {
-  claim if succeeds { follows_rules(result) }
-
-  while @alive_at <= deadline {
-    if @nap(max_nap) is some(end) { return end }
-    @resume_if_suspended(@terminal.sample().activity)
-  }
-
-  none
 }
 
 fn Session.note_layout(edit self, keys_sent: Size) {
@@ -285,7 +225,7 @@ fn Session.press(edit self, key: Key, position: Size) -> Outcome? {
 
   // A key that can't be seen to be read has to count as read, and might cut a crash short.
   is_tracked = @terminal.shows_read_of(bytes)
-  if not is_tracked and @wait_out_report() is some(end) { return end }
+  if not is_tracked and @wait_for_exit_after_report() is some(end) { return end }
   delivery = @terminal.send(key, bytes, position, is_tracked) else return none
 
   to_read = delivery.to_read
@@ -293,93 +233,7 @@ fn Session.press(edit self, key: Key, position: Size) -> Outcome? {
   if to_read == 0 { pause = max(pause, delivery_pause) }
   if key is :special(:escape) { pause = max(pause, escape_pause) }
   awaited: Awaited = if delivery.is_line_mode and to_read == 0 { :nothing } else { :key }
-  @settle(Wait { awaited, sent: bytes.size, to_read, pause })
-}
-
-// A program that keeps reading some file seems to take each key, so at the end, look.
-fn Session.check_all_read(edit self) -> Outcome? {
-  claim if succeeds { follows_rules(result) }
-
-  var unread = @terminal.drain_and_count_keys()
-  if unread == 0 { return none }
-  while unread > 0 {
-    if @settle(waiting_out(unread)) is some(end) { return end }
-    unread = @terminal.drain_and_count_keys()
-  }
-
-  @settle(after_last_key)
-}
-
-// Returns a wait that no count from /proc can end, so that it lasts for all of the patience.
-fn waiting_out(unread: Size) -> Wait {
-  Wait { awaited: :key, sent: unread, to_read: Size.largest() }
-}
-
-// Watches the program until it's ready for a key, and then returns none, or until the run is over.
-fn Session.settle(edit self, first: Wait) -> Outcome? {
-  claim if succeeds { follows_rules(result) }
-
-  var wait = first
-  loop {
-    overdue = match @watch(wait) {
-      :ready => return none
-      :ended(outcome) => return outcome
-      :overdue(overdue) => overdue
-    }
-
-    if pacing.freeze(@habit, overdue) is some(failure) { return :failed(failure) }
-    if overdue.unread == 0 {
-      if overdue.stayed_busy() { @habit = :never_rests }
-      return none
-    }
-
-    wait = Wait { awaited: :key, sent: overdue.unread, to_read: overdue.unread }
-  }
-}
-
-type Watched = ready | ended(Outcome) | overdue(Overdue)
-
-fn Session.watch(edit self, wait: Wait) -> Watched {
-  claim if succeeds {
-    follows_rules(if result is :ended(outcome) { outcome } else { none })
-  }
-
-  var watch = Watch(wait, @launch.patience(), @terminal.totals(), Clock.monotonic()), nap = min_nap
-  loop {
-    if @nap(nap) is some(end) { return :ended(end) }
-    nap = min(nap * 2, max_nap)
-    sample = @terminal.sample()
-    @resume_if_suspended(sample.activity)
-    now = Clock.monotonic()
-    look = watch.add(sample, @terminal.is_line_mode(), now)
-
-    @note_start(look.is_line_mode)
-    if @startup.delays_patience_to(now) is some(moment) { watch.delay_patience(moment) }
-    if look.is_at_rest and look.waited >= pacing.glance { @terminal.note_asleep() }
-    if watch.should_check_input(look) { watch.note_input(@terminal.peek_or_drain_for_keys()) }
-
-    if look.waited >= wait.pause and pacing.is_ready(wait.awaited, @habit, look) {
-      if look.is_at_rest { @habit = :rests }
-      return :ready
-    }
-
-    if watch.is_overdue(look, now) {
-      unread = @terminal.drain_and_count_keys()
-      return :overdue(watch.overdue(unread, @terminal.reading.reads_seen, now))
-    }
-  }
-}
-
-// Waits for up to `limit`, and less if there's output. Returns none if the run goes on.
-fn Session.nap(edit self, limit: Duration) -> Outcome? {
-  claim if succeeds { follows_rules(result) }
-
-  @terminal.wait_for_output(limit)
-  if tasks.is_canceled() { :interrupted } else { @verdict() }
-}
-
-fn Session.resume_if_suspended(self, activity: Activity) {
-  if activity.is_suspended and not activity.has_stop_due { @terminal.job.resume() }
+  @wait_until_ready(Wait { awaited, sent: bytes.size, to_read, pause })
 }
 
 // Returns none while the program is running.
