@@ -9,7 +9,7 @@ import ./launch { Launch }
 import ./output { print }
 import ./overrides { Overrides }
 import ./session { Run }
-import ./shrink { Trials }
+import ./settings { Trials }
 import ./variables
 import ./verdicts { Attempt, Verdict }
 

@@ -13,7 +13,8 @@ import ./launch { Launch }
 import ./outcomes { Failure }
 import ./output { print }
 import ./session { Run }
-import ./shrink { Trials }
+import ./settings { Trials }
+import ./shrink
 
 // A round's sequences are chosen before any of them runs, and their results are taken in order. So
 // neither the number of jobs nor which run finishes first changes what a seed tries.

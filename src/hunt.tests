@@ -5,7 +5,7 @@ import ./outcomes { Crash }
 
 with Fs, Disk, FileInfo, FileControl = FakeDisk.new()
 
-fn plan_for(seed: Int, jobs: shrink.Jobs = 4, max_runs: Size = 3000) -> Plan {
+fn plan_for(seed: Int, jobs: settings.Jobs = 4, max_runs: Size = 3000) -> Plan {
   Plan {
     launch: Launch { program: "lock" },
     folder: "out",

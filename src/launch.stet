@@ -2,15 +2,8 @@
 // replay runs as the hunt did.
 import json { Json }
 import ./outcomes { ErrorCode }
+import ./settings { LingerMs, Milliseconds, PatienceMs, Side }
 import ./variables { Variables }
-
-// A screen takes 20 bytes for each cell, in each copy that's running.
-pub type Side = Int where 1 <= it <= 1000
-
-// This is up to an hour.
-pub type Milliseconds = Int where 0 <= it <= 3_600_000
-pub type Patience = Milliseconds where it > 0
-pub type Linger = Milliseconds where it >= 40
 
 // `program` is a name in PATH or an absolute path, since a copy doesn't start in the user's folder.
 // `files` is the absolute path of a folder whose contents each copy starts with.
@@ -21,11 +14,11 @@ pub data Launch {
   arguments: List<Text> = [],
   env: Variables? = none,
   files: Text? = none,
-  columns: Side = 80,
-  rows: Side = 24,
-  patience_ms: Patience = 2000,
-  pause_ms: Milliseconds = 0,
-  linger_ms: Linger = 40,
+  columns: Side = settings.default_columns,
+  rows: Side = settings.default_rows,
+  patience_ms: PatienceMs = settings.default_patience.ms(),
+  pause_ms: Milliseconds = settings.default_pause.ms(),
+  linger_ms: LingerMs = settings.default_linger.ms(),
   crash_codes: List<ErrorCode> = [],
   quit_codes: List<ErrorCode> = [],
 }

@@ -5,7 +5,6 @@ import io
 import sockets
 import system
 import tasks
-import unix
 import ./cases
 import ./check
 import ./fixture { Fixture }
@@ -13,14 +12,14 @@ import ./generate { Recipe }
 import ./hunt { Plan }
 import ./job
 import ./keys
-import ./launch { Launch, Side }
+import ./launch { Launch }
 import ./moves { Move }
 import ./outcomes { ErrorCode }
 import ./output { print, print_screen }
 import ./overrides { Overrides }
 import ./processes
 import ./session
-import ./shrink { Jobs, Repeats, Trials }
+import ./settings { Jobs, Linger, Patience, Pause, Positive, Repeats, Side }
 import ./variables { Variables }
 import ./verdicts { Verdict }
 
@@ -41,17 +40,20 @@ data HuntOptions {
   seed: Int?,  // what decides the keys (default: a new one)
   runs: Positive?,  // how many sequences to try (default: 1000, or no limit with --time)
   time: Duration?,  // stop exploring after this long
-  max_keys: Positive = 100,  // the most keys in a sequence
+  max_keys: Positive = settings.default_max_keys,  // the most keys in a sequence
   words: List<Word>,  // something to type now and then, such as a command
   jobs: Jobs?,  // how many copies run at once (default: two for each processor)
-  repeats: Repeats = default_repeats,  // how many runs of a shorter sequence have to fail alike
-  patience: Patience = 2s,  // how long a key may go unanswered before that's a freeze
-  pause: Pause = 0s,  // the least time between keys
-  linger: Linger = 40ms,  // how long a copy is watched after its last key is read
-  crash_codes: List<ErrorCode>,  // an exit code that means a crash
-  quit_codes: List<ErrorCode>,  // an exit code that always means a quit
-  columns: Side = 80,  // the terminal's width
-  rows: Side = 24,  // the terminal's height
+  // how many runs of a shorter sequence have to fail alike
+  repeats: Repeats = settings.default_repeats,
+  // how long a key may go unanswered before that's a freeze
+  patience: Patience = settings.default_patience,
+  pause: Pause = settings.default_pause,  // the least time between keys
+  // how long a copy is watched after its last key is read
+  linger: Linger = settings.default_linger,
+  crash_codes: List<ErrorCode>,              // an exit code that means a crash
+  quit_codes: List<ErrorCode>,               // an exit code that always means a quit
+  columns: Side = settings.default_columns,  // the terminal's width
+  rows: Side = settings.default_rows,        // the terminal's height
 }
 
 data ReplayOptions {
@@ -61,16 +63,12 @@ data ReplayOptions {
 
 data CheckOptions {
   jobs: Jobs?,  // how many copies run at once (default: two for each processor)
-  repeats: Repeats = default_repeats,  // how many times each case is run
+  repeats: Repeats = settings.default_repeats,  // how many times each case is run
   program: cli.Setting?,  // run this in place of each case's program, as to try a fix
   move: (Text, cli.Setting)?,  // take the paths under the folder OLD to be under NEW
 }
 
-type Positive = Int where 1 <= it <= 1_000_000_000
 type Word = Text where keys.typing(it) is not none, "can't have a control character"
-type Patience = Duration where 1ms <= it <= 1h, "has to be from 1ms to 1h"
-type Pause = Duration where 0s <= it <= 1h, "has to be from 0s to 1h"
-type Linger = Duration where 40ms <= it <= 1h, "has to be from 40ms to 1h"
 
 Command is cli.Cli
 
@@ -93,8 +91,6 @@ CheckOptions is cli.Cli {
 // Only a hunt saves a case, so its claims cover them all.
 claim never uses cases.save except [hunt.hunt]
 
-const default_runs = 1000
-const default_repeats = 3
 const failure_code: u8 = 1
 const trouble_code: u8 = 2
 
@@ -104,8 +100,6 @@ fn locate(program: Str) -> Text {
   if program.starts_with("/") or not program.has('/') { return program }
   "{io.real_path(".")}/{program.trim_prefix("./")}"
 }
-
-fn default_jobs() -> Jobs { min(2 * Process.cpu_count(), 64) }
 
 // These are split here and not by cli, so that a bad name is shown even if it begins with a dash.
 fn variables_for(options: [cli.AnyText]) -> Variables? {
@@ -143,11 +137,12 @@ fn plan_for(program: Str, arguments: [Text], options: HuntOptions) -> Plan {
   words = options.words.map(word => keys.typing(word) else panic("a Word can be typed"))
   Plan {
     launch,
-    folder: options.out?.path() else "crashes",
+    folder: options.out?.path() else settings.default_folder,
     seed: options.seed else Random.below(1_000_000),
     recipe: Recipe { words, max_keys: options.max_keys },
-    trials: Trials { repeats: options.repeats, jobs: options.jobs else default_jobs() },
-    max_runs: options.runs else if options.time is none { default_runs } else { Size.largest() },
+    trials: settings.trials(options.repeats, options.jobs),
+    max_runs: options.runs
+      else if options.time is none { settings.default_runs } else { Size.largest() },
     max_time: options.time else forever,
   }
 }
@@ -221,12 +216,12 @@ fn run_check(paths: [cli.File], options: CheckOptions) -> u8 {
   claim never uses files except [files.read, session.run]
 
   plan = check.Plan {
-    trials: Trials { repeats: options.repeats, jobs: options.jobs else default_jobs() },
+    trials: settings.trials(options.repeats, options.jobs),
     overrides: overrides_for(options.program, options.move),
   }
 
   given: List<system.Setting> = if paths.is_empty() {
-    ["crashes"]
+    [settings.default_folder]
   } else {
     paths.map(path => path.setting())
   }
@@ -259,7 +254,7 @@ fn exit_code_for(results: [Verdict]) -> u8 {
 }
 
 fn list(folder: cli.File?) -> u8 {
-  saved = cases.load_all(folder?.path() else "crashes")
+  saved = cases.load_all(folder?.path() else settings.default_folder)
   for line in cases.summarize(saved) { print(line) }
   0
 }

@@ -64,6 +64,18 @@ test "a linger has to be from 40ms to 1h" with scenarios {
   })
 }
 
+test "a case's time that's out of range is refused with its bounds" with scenarios {
+  (setting, reason) = each(
+    (`"patience_ms":0`, "must be at least 1"),
+    (`"linger_ms":39`, "must be at least 40"),
+    (`"pause_ms":3600001`, "must be 0 to 3600000"),
+  )
+
+  with_case(case_with("[]").replace(`"program"`, setting + `,"program"`), () => {
+    expect run_command("list").stderr.ends_with(": {reason}\n")
+  })
+}
+
 test "an exit code can't mean both a crash and a quit" with scenarios {
   codes = `"crash_codes":[1,3],"quit_codes":[3,130],"program"`
   with_case(case_with("[]").replace(`"program"`, codes), () => {

@@ -11,6 +11,7 @@ import ./layout { Shape }
 import ./outcomes { Outcome }
 import ./pacing { Awaited, Habit, Overdue }
 import ./processes { Activity }
+import ./settings { min_linger }
 import ./startup { Startup }
 import ./terminal { Terminal }
 import ./transcript { Report, Transcript }
@@ -22,10 +23,6 @@ const escape_pause = 60ms
 // The kernel passes input on in the background, so the effect of a key that needn't be read, such
 // as Ctrl-C, may take a moment to show.
 const delivery_pause = 2ms
-
-// A program that works on a timer, as many draw their frames, may fail a moment after its last key.
-// This is the shortest linger, and it passes before any keys that are left are counted.
-const last_pause = 40ms
 
 // - `keys_sent`: fewer than were given, if the run ended early. If it ended with a crash report,
 //   those that were sent after the report are left out.
@@ -65,7 +62,8 @@ type Session {
   sightings: Map<Shape, Size> = Map(),
 }
 
-const after_last_key = Wait { awaited: :nothing, pause: last_pause }
+// The shortest linger passes before any keys that are left are counted.
+const after_last_key = Wait { awaited: :nothing, pause: min_linger }
 
 // Whether this is the verdict on how the program ended, if it has been found to have ended.
 spec fn keeps_verdict(outcome: Outcome?) -> Bool {

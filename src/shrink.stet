@@ -4,12 +4,7 @@ import ./cases { Status }
 import ./edits
 import ./keys { Key, presses }
 import ./outcomes { Failure, Outcome }
-
-pub type Repeats = Int where 2 <= it <= 100
-pub type Jobs = Int where 1 <= it <= 256
-
-// `repeats` is how many runs have to agree, and `jobs` is how many of them go at once.
-pub data Trials { repeats: Repeats, jobs: Jobs }
+import ./settings { Trials }
 
 pub data Shrunk { keys: List<Key>, status: Status }
 

@@ -104,9 +104,9 @@ fn Session.linger(edit self) -> Outcome? {
   claim if succeeds { follows_rules(result) }
   claim if succeeds and result is none { @has_outlasted((old self).launch.linger()) }
 
-  // Not every read shows, so a linger that the last pause hasn't covered counts from now.
+  // Not every read shows, so a linger that `after_last_key` hasn't covered counts from now.
   linger = @launch.linger()
-  start = if linger > last_pause { Clock.monotonic() } else { MonotonicTime.distant_past() }
+  start = if linger > min_linger { Clock.monotonic() } else { MonotonicTime.distant_past() }
   loop {
     // A line that wasn't ended can still be read, if the program leaves line mode.
     deadline = max(start, @terminal.reading.read_at) + linger
