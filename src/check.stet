@@ -10,7 +10,6 @@ import ./output { print }
 import ./overrides { Overrides }
 import ./session { Run }
 import ./settings { Trials }
-import ./variables
 import ./verdicts { Attempt, Verdict }
 
 pub data Plan { trials: Trials, overrides: Overrides = Overrides {} }
@@ -108,8 +107,7 @@ fn run_repeatedly<E>(
     plan.overrides.move is not none or launch.env == case.launch.env
   }
 
-  launch = plan.overrides.apply(case.launch)
-  variables.check(launch.given_variables())
+  launch = plan.overrides.prepare(case.launch)
   files = Fixture.load(launch.files)
   tasks.map_index(plan.trials.repeats, _ => {
     ran = run_in_turn(launch, files, case.keys, run)

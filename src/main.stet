@@ -197,8 +197,7 @@ fn replay(file: cli.File, options: ReplayOptions) -> u8 {
 
   case = cases.load(file.path())
   overrides = overrides_for(options.program, options.move)
-  launch = overrides.apply(case.launch)
-  variables.check(launch.given_variables())
+  launch = overrides.prepare(case.launch)
   processes.check_available()
   print("Keys: {keys.describe(case.keys)}")
   ran = session.run(launch, Fixture.load(launch.files), case.keys, :thorough)
@@ -242,11 +241,9 @@ fn exit_code_for(results: [Verdict]) -> u8 {
   // A script can trust 0 to mean that all the bugs are gone.
   claim (result == 0) == every verdict in results { verdict is :fixed }
 
-  if results.any(verdict => verdict is :still_fails(_) | :changed(_, _) | :flaky(_, _)) {
+  if results.any(verdict => verdict.standing() is :failing) {
     failure_code
-  } else if results.any(
-    verdict => verdict is :error(_) | :quit_early | :keys_unread | :never_repeated
-  ) {
+  } else if results.any(verdict => verdict.standing() is :in_doubt) {
     trouble_code
   } else {
     0

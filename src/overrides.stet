@@ -2,10 +2,21 @@
 import ./launch { Launch }
 import ./moves { Move }
 import ./outcomes { Failure, Outcome }
+import ./variables
 
 pub data Overrides { program: Text? = none, move: Move? = none }
 
-pub fn Overrides.apply(self, saved: Launch) -> Launch {
+// Returns the launch that a replay or a check runs a case with, or fails if that's refused. Its
+// files are left for the caller to load, since a replay lists the keys first.
+pub fn Overrides.prepare(self, saved: Launch) -> Launch {
+  claim if succeeds and @move is none { result.env == saved.env }
+
+  launch = @apply(saved)
+  variables.check(launch.given_variables())
+  launch
+}
+
+fn Overrides.apply(self, saved: Launch) -> Launch {
   claim if @move is none { result.env == saved.env }
 
   // A move loses no variable and adds none.

@@ -75,14 +75,17 @@ pub fn judge(case: Case, attempts: [Attempt]) -> Verdict? {
   if case.status is :unrepeatable { :never_repeated } else { :fixed }
 }
 
+// What a verdict means for the check as a whole.
+pub type Standing = failing | in_doubt | passing
+
 // The word that a verdict's line begins with, in the order of the last line's counts.
-table Heading | word: Str {
-  error       | "error"
-  still_fails | "fails"
-  changed     | "changed"
-  flaky       | "flaky"
-  unsure      | "unsure"
-  fixed       | "fixed"
+table Heading | word: Str | standing: Standing {
+  error       | "error"   | :in_doubt
+  still_fails | "fails"   | :failing
+  changed     | "changed" | :failing
+  flaky       | "flaky"   | :failing
+  unsure      | "unsure"  | :in_doubt
+  fixed       | "fixed"   | :passing
 }
 
 fn Verdict.heading(self) -> Heading {
@@ -95,6 +98,8 @@ fn Verdict.heading(self) -> Heading {
     :fixed => :fixed
   }
 }
+
+pub fn Verdict.standing(self) -> Standing { @heading().standing }
 
 pub fn Verdict.line(self, path: Str) -> Text {
   start = "{@heading().word} {path}"
