@@ -1,10 +1,14 @@
 // Finds a crash report in what a program printed as it ended, and boils it down to one line that
 // names the place. That line leaves out what differs from run to run, such as addresses and the
 // values in a message, since failures are compared by it.
+import ./reports/escapes
+import ./reports/stacks {
+  Frame, after, called_from, exception_name, frames_at, is_frame, place_of, recursion_in,
+}
 
 // Returns none if the output has no report that's known here.
 pub fn find_site(output: [u8]) -> Text? {
-  text = without_escapes(output).utf8_lossy()
+  text = escapes.strip(output, openings).utf8_lossy()
   lines = without_leaks(text.lines())
   sanitizer(lines)
     else python(lines)
@@ -17,36 +21,8 @@ pub fn find_site(output: [u8]) -> Text? {
     else python_syntax(lines)
 }
 
-type Scanning = text | after_escape | in_sequence
-
-// Drops colors, cursor movements and control characters, and keeps newlines and tabs.
-fn without_escapes(output: [u8]) -> List<u8> {
-  var plain = List<u8>(), state = Scanning.text
-  for at, byte in output {
-    if state is not :text and cuts_sequence_short(output[at..]) { state = :text }
-    match state {
-      :text => if byte == 0x1b {
-        state = :after_escape
-      } else if byte is '\n' | '\t' or (byte >= 0x20 and byte != 0x7f) {
-        plain.push(byte)
-      }
-      :after_escape => state = if byte is '[' | '(' | ')' { :in_sequence } else { :text }
-      :in_sequence => if byte >= 0x40 { state = :text }
-    }
-  }
-
-  plain
-}
-
-const openings: List<Text> = ["Traceback (", "Exception ", "panic: ", "fatal error: ", "SIG"]
-
-// A program may crash partway through a sequence, as when it has echoed Esc. The first letter of
-// its report would then pass for the sequence's last.
-fn cuts_sequence_short(rest: [u8]) -> Bool {
-  if rest[0] < 0x40 { return rest[0] is '\n' | 0x1b }
-  openings.any(opening => rest.starts_with(opening))
-    or abort_messages.any(message => rest.starts_with(message))
-}
+const openings: List<Text> =
+  ["Traceback (", "Exception ", "panic: ", "fatal error: ", "SIG"] + abort_messages
 
 // A sanitizer reports leaks when a program quits normally. Such a report runs from its heading to
 // its summary.
@@ -76,39 +52,6 @@ fn is_leak(finding: Str) -> Bool {
   finding.starts_with("thread leak")
     or finding.starts_with("detected memory leaks")
     or (finding.cut(' ').1 else "").starts_with("byte(s) leaked in ")
-}
-
-// Returns what follows `marker` in the first line that has it, and the lines below that one. A
-// marker needn't begin its line, because a full-screen program crashes with its cursor anywhere.
-fn after(lines: [Str], marker: Str) -> (Str, [Str])? {
-  at = try lines.find_where(line => line.contains(marker))
-  (try lines[at].cut_text(marker).1, lines[at + 1..])
-}
-
-// `is_library` means the language's runtime or its standard library.
-data Frame { place: Text, is_library: Bool }
-
-// Returns the place of a stack whose innermost frame is first. Many different bugs end on the same
-// line of a library, so the program's call is a part of such a place.
-fn place_of(stack: [Frame], is_overflow: Bool = false) -> Text? {
-  if is_overflow and recursion_in(stack) is some(place) { return place }
-  "{(try stack.first()).place}{called_from(stack)}"
-}
-
-// Where a stack runs out is a matter of chance, so this picks among the calls that repeat, by name.
-fn recursion_in(stack: [Frame]) -> Text? {
-  var counts = Map<Text, Int>()
-  for frame in stack { counts.increment(frame.place) }
-  from = try stack.find_min_by(frame => -counts[frame.place])
-  to = stack.find_last_where(frame => frame.place == stack[from].place) else panic("it's at `from`")
-  repeated = stack[from..to].filter(frame => counts[frame.place] > 1)
-  chosen = try repeated.min_by(frame => (frame.is_library, frame.place[..]))
-  if chosen.is_library { "{chosen.place}{called_from(stack)}" } else { chosen.place }
-}
-
-fn called_from(stack: [Frame]) -> Text {
-  at = stack.find_where(frame => not frame.is_library) else return ""
-  if at == 0 { "" } else { " from {stack[at].place}" }
 }
 
 fn sanitizer(lines: [Str]) -> Text? {
@@ -216,8 +159,6 @@ fn last_traceback(lines: [Str]) -> Raised? {
 
   none
 }
-
-fn exception_name(line: Str) -> Str { line.cut(':').0.trim() }
 
 fn python_place(lines: [Str], is_overflow: Bool = false) -> Text? {
   place_of(lines.filter_map(line => python_frame(line)).reversed(), is_overflow)
@@ -392,19 +333,6 @@ fn thrown_at(line: Str) -> Text? {
   }
 
   none
-}
-
-// Returns Java's or Node's frames, which are written as "at PLACE".
-fn frames_at(lines: [Str], is_library: fn(Str) -> Bool) -> List<Frame> {
-  lines.filter(line => is_frame(line)).map(line => {
-    place = line.trim().trim_prefix("at ")
-    Frame { place, is_library: is_library(place) }
-  })
-}
-
-// A frame is indented, which tells it from a message such as "at least 7".
-fn is_frame(line: Str) -> Bool {
-  line.trim_start().starts_with("at ") and not line.starts_with("at ")
 }
 
 const abort_messages: List<Text> = [
